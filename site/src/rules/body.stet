@@ -1,0 +1,108 @@
+// A dog's bones, how they grow, and the measurements that follow from them. All are in centimetres.
+import json { Json }
+import ./genes { Genes, Part }
+
+pub table Diet | label: Str {
+  light        | "Light"
+  regular      | "Regular"
+  hearty       | "Hearty"
+}
+
+pub data Body { legs: Int, back: Int, ears: Int, muzzle: Int }
+
+pub Diet is Json
+pub Body is Json
+
+pub const newborn = Body { legs: 4, back: 20, ears: 5, muzzle: 3 }
+
+// What a part gains in each month that it's growing.
+pub table monthly_gain(part: Part, diet: Diet) -> Int {
+  :legs   | :light   => 5
+  :legs   | :regular => 6
+  :legs   | :hearty  => 7
+  :back   | :light   => 6
+  :back   | :regular => 8
+  :back   | :hearty  => 10
+  :ears   | :light   => 3
+  :ears   | :regular => 4
+  :ears   | :hearty  => 5
+  :muzzle | :light   => 2
+  :muzzle | :regular => 3
+  :muzzle | :hearty  => 4
+}
+
+pub fn Body.bone(self, part: Part) -> Int {
+  match part {
+    :legs => @legs
+    :back => @back
+    :ears => @ears
+    :muzzle => @muzzle
+  }
+}
+
+fn body_of(bone: fn(Part) -> Int) -> Body {
+  Body { legs: bone(:legs), back: bone(:back), ears: bone(:ears), muzzle: bone(:muzzle) }
+}
+
+pub fn Body.is_no_smaller_than(self, earlier: Body) -> Bool {
+  @legs >= earlier.legs
+    and @back >= earlier.back
+    and @ears >= earlier.ears
+    and @muzzle >= earlier.muzzle
+}
+
+// The body after the month that begins at this age.
+pub fn Body.a_month_on(self, genes: Genes, age: Int, diet: Diet) -> Body {
+  claim result.is_no_smaller_than(self)
+  claim every part: Part {
+    (result.bone(part) > @bone(part))
+      == (genes.schedule(part).start <= age < genes.schedule(part).stop)
+  }
+
+  body_of(part => {
+    gain = if genes.schedule(part).grows_at(age) { monthly_gain(part, diet) } else { 0 }
+    @bone(part) + gain
+  })
+}
+
+// The body that these genes lead to if the diet never changes.
+pub fn grown_on(diet: Diet, genes: Genes) -> Body {
+  body_of(part => {
+    schedule = genes.schedule(part)
+    newborn.bone(part) + (schedule.stop - schedule.start) * monthly_gain(part, diet)
+  })
+}
+
+// Every dog has the same head. These place its middle, from the top of the legs and the front of
+// the chest. The drawings use them too, so what looks as if it fits does fit.
+pub const head_radius = 8
+pub const head_rise = 18
+pub const head_lead = 2
+pub const head_stoop = 22
+pub const ear_rise = 22
+
+pub table Measure | label: Str {
+  height          | "Height"
+  length          | "Length"
+  legs            | "Legs"
+  back            | "Back"
+  muzzle          | "Muzzle"
+  ear_tips        | "Ear-tip height"
+  nose_up         | "Nose raised"
+  nose_down       | "Nose lowered"
+}
+
+pub fn Body.measure(self, measure: Measure) -> Int {
+  head = @legs + head_rise
+  nose = head_radius + @muzzle
+  match measure {
+    :height => head + head_radius
+    :length => @back + head_lead + nose
+    :legs => @legs
+    :back => @back
+    :muzzle => @muzzle
+    :ear_tips => max(0, @legs + ear_rise - @ears)
+    :nose_up => head + nose
+    :nose_down => max(0, head - head_stoop - nose)
+  }
+}
