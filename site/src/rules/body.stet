@@ -8,7 +8,10 @@ pub table Diet | label: Str {
   hearty       | "Hearty"
 }
 
-pub data Body { legs: Int, back: Int, ears: Int, muzzle: Int }
+// No bone can pass 140 cm, so the limit only turns away a damaged save.
+pub type Cm = Int where 0 <= it <= 1000
+
+pub data Body { legs: Cm, back: Cm, ears: Cm, muzzle: Cm }
 
 pub Diet is Json
 pub Body is Json

@@ -1,6 +1,6 @@
 // The doorways, steps and reaches that a household can list, and whether a body passes them.
 import json { Json }
-import ./body { Body, Measure }
+import ./body { Body, Cm, Measure }
 
 pub table Kind | label: Str {
   doorway      | "Doorway"
@@ -27,7 +27,7 @@ pub table Fixture | label: Str       | kind: Kind | measure: Measure | bound: Bo
   dust            | "Dusty floor"    | :reach     | :ear_tips        | :at_most
 }
 
-pub data Hurdle { fixture: Fixture, cm: Int }
+pub data Hurdle { fixture: Fixture, cm: Cm }
 
 pub Fixture is Json
 pub Hurdle is Json
@@ -66,5 +66,8 @@ pub fn made_to_fit(fixture: Fixture, body: Body, spare: Size) -> Hurdle {
   claim result.passes(body)
 
   size = body.measure(fixture.measure)
-  Hurdle { fixture, cm: if fixture.bound is :at_most { size + spare } else { size - spare } }
+  Hurdle {
+    fixture,
+    cm: if fixture.bound is :at_most { size + spare } else { max(0, size - spare) },
+  }
 }

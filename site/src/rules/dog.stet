@@ -1,0 +1,96 @@
+// One dog's life, from its birth to its home.
+import json { Json }
+import ./body { Body, newborn }
+import ./care { Care, care_for }
+import ./genes { Gene, Genes }
+import ./households { Household }
+import ./looks { Looks }
+
+// A dog's id is its place in the family record.
+pub type DogId = Size
+
+// `chosen` has the genes that the breeder picked, and didn't leave to chance.
+pub data Parents { first: DogId, second: DogId, chosen: List<Gene> }
+pub data Home { household: Household, since: Int }
+
+pub type Dog {
+  pub readonly name: Text,
+  pub readonly parents: Parents?,
+  pub readonly genes: Genes,
+  pub readonly looks: Looks,
+  pub readonly born: Int,
+  // The body at each month of age, from birth until now or until the dog was grown.
+  pub readonly history: List<Body>,
+  // Which of those bodies the tape last measured.
+  pub readonly measured_at: Size,
+  pub readonly care: Care,
+  pub readonly home: Home?,
+}
+  claim @measured_at < @history.size
+  // No bone shrinks with age.
+  // allow(slow-guard): A history has at most thirteen entries.
+  claim every later in 0..@history.size {
+    every earlier in 0..later { @history[later].is_no_smaller_than(@history[earlier]) }
+  }
+  // A dog that has a home has stopped growing, and its actual body passes all that the home lists.
+  claim if @home is some(home) {
+    @history.size > @genes.grown_at()
+      and every hurdle in home.household.hurdles { hurdle.passes(@history[@history.size - 1]) }
+  }
+
+pub Parents is Json
+pub Home is Json
+pub Dog is Json
+
+pub fn Dog.new(name: Str, parents: Parents?, genes: Genes, looks: Looks, born: Int) -> Dog {
+  Dog {
+    name,
+    parents,
+    genes,
+    looks,
+    born,
+    history: [newborn],
+    measured_at: 0,
+    care: care_for(newborn, :regular),
+    home: none,
+  }
+}
+
+pub fn Dog.months_grown(self) -> Size { @history.size - 1 }
+pub fn Dog.body(self) -> Body { @history[@months_grown()] }
+
+// The body as the breeder knows it, which a growing puppy soon leaves behind.
+pub fn Dog.taped(self) -> Body { @history[@measured_at] }
+
+pub fn Dog.is_grown(self) -> Bool { @months_grown() >= @genes.grown_at() }
+pub fn Dog.is_measured(self) -> Bool { @measured_at == @months_grown() }
+pub fn Dog.is_comfortable(self) -> Bool { @care.suits(@body()) }
+pub fn Dog.is_placed(self) -> Bool { @home is not none }
+
+pub fn Dog.grow(edit self) {
+  if @is_grown() { return }
+  now = @body()
+  @history.push(now.a_month_on(@genes, @months_grown(), @care.eaten_by(now)))
+}
+
+pub type Chore = measure | refit | set_care(Care) | rename(Text)
+
+pub fn Dog.tend(edit self, chore: Chore) {
+  // However odd a dog is, measuring it and refitting makes it comfortable.
+  claim if chore is :refit and @is_measured() { @is_comfortable() }
+
+  match chore {
+    :measure => @measured_at = @months_grown()
+    :refit => @care = care_for(@taped(), @care.diet)
+    :set_care(wanted) => @care = wanted
+    :rename(name) => @name = name
+  }
+}
+
+// Returns false, and leaves the dog as it was, if it can't go to this household.
+pub fn Dog.move_in(edit self, household: Household, month: Int) -> Bool {
+  if @is_placed() or not @is_grown() or not @is_comfortable() { return false }
+  if not household.accepts(@body()) { return false }
+  @home = Home { household, since: month }
+  true
+}
