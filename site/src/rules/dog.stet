@@ -91,6 +91,7 @@ pub fn Dog.tend(edit self, chore: Chore) {
 pub fn Dog.move_in(edit self, household: Household, month: Int) -> Bool {
   if @is_placed() or not @is_grown() or not @is_comfortable() { return false }
   if not household.accepts(@body()) { return false }
+  @measured_at = @months_grown()
   @home = Home { household, since: month }
   true
 }

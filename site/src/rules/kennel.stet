@@ -1,0 +1,150 @@
+// The whole game: every dog there has been, the households that are waiting, and the date.
+import json { Json }
+import random { Rng }
+import ./dog { Chore, Dog, DogId, Parents }
+import ./founders { first_dogs }
+import ./genes { inherit }
+import ./households { Household, Who, home_of, newcomer_for }
+import ./looks { fresh_name, looks_from }
+import ./pairing { Picks, are_close_kin, litter_size, most_picks, toss, why_not_a_parent }
+import ./residents { Resident }
+
+pub const bed_count = 8
+const most_residents_waiting = 4
+
+pub type Kennel {
+  // Months since the March when the kennel opened.
+  pub readonly month: Size,
+  // The family record, in order of birth.
+  pub readonly dogs: List<Dog>,
+  pub readonly waiting: List<Household>,
+  newcomers_so_far: Size,
+}
+  // Each growth gene comes from one of the two parents.
+  claim every id in 0..@dogs.size {
+    if @dogs[id].parents is some(parents) {
+      parents.first < id
+        and parents.second < id
+        and @dogs[id].genes.come_from(@dogs[parents.first].genes, @dogs[parents.second].genes)
+    }
+  }
+  // Whatever is done, no dog leaves the record, no bone shrinks, and a placed dog stays as it is.
+  claim every method {
+    @dogs.size >= old @dogs.size
+      and every id in 0..old @dogs.size { carries_on(old @dogs[id], @dogs[id]) }
+  }
+
+pub Kennel is Json
+
+spec fn carries_on(was: Dog, now: Dog) -> Bool {
+  now.genes == was.genes
+    and now.parents == was.parents
+    and now.body().is_no_smaller_than(was.body())
+    and (was.home is none or now == was)
+}
+
+pub table Refusal | text: Str {
+  not_here        | "That dog isn’t in the kennel."
+  not_ready       | "Both parents have to be grown, measured and comfortable."
+  close_kin       | "Those two are too closely related."
+  too_many_picks  | "Only three genes can be picked."
+  no_room         | "Twins need two free beds. Find someone a home first."
+  not_waiting     | "That household isn’t looking for a dog any more."
+  turned_down     | "That household can’t take this dog."
+}
+
+pub fn Kennel.new() -> Kennel {
+  waiting = Resident.all[..3].map(resident => home_of(resident, 0))
+  Kennel { month: 0, dogs: first_dogs(), waiting, newcomers_so_far: 0 }
+}
+
+// The dogs that have no home yet.
+pub fn Kennel.boarders(self) -> List<DogId> {
+  var ids = List<DogId>()
+  for id, dog in @dogs {
+    if not dog.is_placed() { ids.push(id) }
+  }
+
+  ids
+}
+
+pub fn Kennel.has_room_for_litter(self) -> Bool { @boarders().size + litter_size <= bed_count }
+
+pub fn Kennel.dog_living_with(self, who: Who) -> DogId? {
+  @dogs.find_where(dog => dog.home?.household.who == who)
+}
+
+pub fn Kennel.tend(edit self, id: DogId, chore: Chore) {
+  if id >= @dogs.size or @dogs[id].is_placed() { fail Refusal.not_here }
+  @dogs[id].tend(chore)
+}
+
+pub fn Kennel.pass_month(edit self, seed: Int) {
+  @month += 1
+  for edit dog in @dogs { dog.grow() }
+
+  var rng = random.new(seed)
+  @welcome_resident()
+  @welcome_newcomer(edit rng)
+}
+
+fn Kennel.welcome_resident(edit self) {
+  if @waiting.count(household => household.who is :resident(_)) >= most_residents_waiting { return }
+  next = Resident.all.first_where(resident => not @has_met(:resident(resident))) else return
+  @waiting.push(home_of(next, @month))
+}
+
+pub fn Kennel.has_met(self, who: Who) -> Bool {
+  @waiting.any(household => household.who == who) or @dog_living_with(who) is not none
+}
+
+// Word gets round, so each month somebody moves to town who suits a dog that nobody else does. A
+// newcomer leaves again once no dog here would suit them.
+fn Kennel.welcome_newcomer(edit self, edit rng: Rng) {
+  bodies = @dogs.filter(dog => dog.is_grown() and not dog.is_placed()).map(dog => dog.body())
+  @waiting.retain(
+    household => household.who is :resident(_) or bodies.any(body => household.accepts(body))
+  )
+
+  unsuited =
+    bodies.first_where(body => not @waiting.any(household => household.accepts(body))) else return
+  @waiting.push(newcomer_for(unsuited, @newcomers_so_far, @month, edit rng))
+  @newcomers_so_far += 1
+}
+
+pub fn Kennel.why_not_pair(self, first: DogId, second: DogId) -> Refusal? {
+  if first >= @dogs.size or second >= @dogs.size { return :not_here }
+  if [first, second].any(id => why_not_a_parent(@dogs[id]) is not none) { return :not_ready }
+  if are_close_kin(@dogs, first, second) { return :close_kin }
+  if not @has_room_for_litter() { return :no_room }
+  none
+}
+
+// The puppies go at the end of the record.
+pub fn Kennel.pair(edit self, first: DogId, second: DogId, picks: Picks, seed: Int) {
+  if @why_not_pair(first, second) is some(refusal) { fail refusal }
+  if picks.size > most_picks { fail Refusal.too_many_picks }
+
+  var rng = random.new(seed)
+  for _ in 0..litter_size {
+    genes = inherit(@dogs[first].genes, @dogs[second].genes, toss(picks, edit rng))
+    looks = looks_from(@dogs[first].looks, @dogs[second].looks, edit rng)
+    name = fresh_name(@dogs.map(dog => dog.name))
+    @dogs.push(Dog(name, Parents { first, second, chosen: picks.keys() }, genes, looks, @month))
+  }
+}
+
+pub fn Kennel.place(edit self, id: DogId, who: Who) {
+  claim if fails {
+    identical(self, old self)
+  } else {
+    @dogs[id].home is some(home)
+      and home.household.who == who
+      and (old @waiting).has(home.household)
+  }
+
+  if id >= @dogs.size or @dogs[id].is_placed() { fail Refusal.not_here }
+  at = @waiting.find_where(household => household.who == who) else fail Refusal.not_waiting
+  if not @dogs[id].move_in(@waiting[at], @month) { fail Refusal.turned_down }
+  _ = @waiting.remove(at)
+}
