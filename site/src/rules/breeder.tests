@@ -1,0 +1,111 @@
+// A patient breeder, who plays by the rules to show that the game can be finished.
+import ./body { Diet, grown_on }
+import ./care { Care }
+import ./dog { DogId }
+import ./genes { Genes, Part, Schedule, all_genes }
+import ./households { Household }
+import ./kennel { Kennel }
+import ./pairing { Picks, most_picks }
+import ./residents { Resident }
+
+// Genes that the founders have between them, and a diet, that would suit the household.
+fn plan_for(household: Household, kennel: Kennel) -> (Genes, Diet) {
+  founders = kennel.dogs.filter(dog => dog.parents is none).map(dog => dog.genes)
+  options = Part.all.map(part => schedules(part, founders))
+  for legs in options[0] {
+    for back in options[1] {
+      for ears in options[2] {
+        for muzzle in options[3] {
+          genes = Genes { legs, back, ears, muzzle }
+          diet =
+            Diet.all.first_where(diet => household.accepts(grown_on(diet, genes))) else continue
+          return (genes, diet)
+        }
+      }
+    }
+  }
+
+  panic("no dog could suit this household")
+}
+
+// One schedule for each length of time that the part could grow for.
+fn schedules(part: Part, founders: [Genes]) -> List<Schedule> {
+  all = founders.flat_map(a => founders.map(b => Schedule {
+    start: a.schedule(part).start,
+    stop: b.schedule(part).stop,
+  }))
+
+  Map.of(all, schedule => (schedule.stop - schedule.start, schedule)).values()
+}
+
+// The pair that has most of the wanted genes between them, and then most of them in common.
+fn best_pair(kennel: Kennel, wanted: Genes) -> (DogId, DogId) {
+  has = kennel.dogs.map(dog => all_genes.map(gene => dog.genes.age(gene) == wanted.age(gene)))
+  var best = (0, 0, 0)
+  for a in 0..kennel.dogs.size {
+    for b in 0..a {
+      var score = 0
+      for at in 0..all_genes.size {
+        if has[a][at] or has[b][at] {
+          score += if has[a][at] == has[b][at] { 11 } else { 10 }
+        }
+      }
+
+      if score >= best.0 and kennel.why_not_pair(a, b) is none { best = (score, a, b) }
+    }
+  }
+
+  (best.1, best.2)
+}
+
+fn breed_toward(edit kennel: Kennel, wanted: Genes) {
+  (first, second) = best_pair(kennel, wanted)
+  var picks = Picks()
+  for gene in all_genes {
+    (a, b) = (kennel.dogs[first].genes.age(gene), kennel.dogs[second].genes.age(gene))
+    if a == b or picks.size == most_picks { continue }
+    if a == wanted.age(gene) { picks[gene] = :first }
+    if b == wanted.age(gene) { picks[gene] = :second }
+  }
+
+  kennel.pair(first, second, picks, kennel.month)
+}
+
+fn raise_and_place_everyone(edit kennel: Kennel, diet: Diet) {
+  while not kennel.boarders().is_empty() {
+    for id in kennel.boarders() {
+      kennel.tend(id, :set_care(Care { ..kennel.dogs[id].care, diet }))
+      kennel.tend(id, :measure)
+      kennel.tend(id, :refit)
+      if not kennel.dogs[id].is_grown() { continue }
+      body = kennel.dogs[id].body()
+      offers =
+        kennel.waiting.filter(household => household.accepts(body)).map(household => household.who)
+      who = offers.max_by(who => who is :resident(_)) else continue
+      kennel.place(id, who)
+    }
+
+    kennel.pass_month(kennel.month)
+  }
+}
+
+pub fn finished_game() -> Kennel {
+  var kennel = Kennel()
+  raise_and_place_everyone(edit kennel, :regular)
+  loop {
+    household =
+      kennel.waiting.first_where(household => household.who is :resident(_)) else return kennel
+    (wanted, diet) = plan_for(household, kennel)
+    while kennel.dog_living_with(household.who) is none {
+      if kennel.dogs.size > 150 { panic("the breeder is getting nowhere") }
+      breed_toward(edit kennel, wanted)
+      raise_and_place_everyone(edit kennel, diet)
+    }
+  }
+}
+
+test "every resident can be suited, and every dog bred on the way finds a home" {
+  kennel = finished_game()
+  expect Resident.all.all(resident => kennel.dog_living_with(:resident(resident)) is not none)
+  expect kennel.boarders().is_empty()
+}
