@@ -1,0 +1,46 @@
+// Drawings are in centimetres. The ground is at y = 0, so what's above it has a negative y.
+import ../rules/body { Body, head_lead, head_radius, head_rise }
+
+// A body that may be partway between two months' sizes.
+pub data Shape { legs: F64, back: F64, ears: F64, muzzle: F64 }
+pub Shape is vector
+
+pub fn shape_of(body: Body) -> Shape {
+  Shape {
+    legs: F64(body.legs),
+    back: F64(body.back),
+    ears: F64(body.ears),
+    muzzle: F64(body.muzzle),
+  }
+}
+
+pub fn Shape.height(self) -> F64 { @legs + F64(head_rise + head_radius) }
+
+// How far the nose is ahead of the chest.
+pub fn Shape.nose(self) -> F64 { F64(head_lead + head_radius) + @muzzle }
+pub fn Shape.length(self) -> F64 { @back + @nose() }
+
+// How a dog is standing. It always faces right.
+pub data Pose {
+  // Where the front of the chest is.
+  x: F64 = 0.0,
+  // How far the front and hind paws are above the ground.
+  front: F64 = 0.0,
+  hind: F64 = 0.0,
+  // How many degrees the nose points below level.
+  nod: F64 = 0.0,
+  // The rest go from 0 to 1.
+  stride: F64 = 0.0,
+  stoop: F64 = 0.0,
+  splay: F64 = 0.0,
+  gloom: F64 = 0.0,
+  fade: F64 = 0.0,
+}
+
+pub Pose is vector
+
+// Goes from 0 to 1 as `share` does, but starts and ends gently.
+pub fn eased(share: F64) -> F64 {
+  t = share.clamp(0.0, 1.0)
+  t * t * (3.0 - 2.0 * t)
+}
