@@ -15,4 +15,4 @@
   --font-heading: "Iowan Old Style", "Palatino Linotype", Palatino, Georgia, "Liberation Serif", serif;
 }
 
-body { background: var(--paper); color: var(--ink) }
+html, body { background: var(--paper); color: var(--ink) }

@@ -1,0 +1,41 @@
+// The kennel that's being played, which is saved in the browser. Every change goes through here.
+import storage
+import widgets/toasts
+import ./art/pose { Shape, eased, shape_of }
+import ./frames
+import ./rules/dog { Chore, DogId }
+import ./rules/kennel { Kennel }
+
+live store = storage.slot("kennel", Kennel())
+
+pub live kennel = @store.value
+pub live dogs = @kennel.dogs
+pub live boarders = @kennel.boarders()
+
+// When a month passes, the dogs are drawn stretching from these shapes to their new ones.
+var earlier_shapes: List<Shape> = []
+var stretch = 1.0
+
+pub fn drawn_shape(id: DogId) -> Shape {
+  now = shape_of(@dogs[id].body())
+  if @stretch == 1.0 { return now }
+  earlier = @earlier_shapes.get(id) else now
+  earlier + (now - earlier) * @stretch
+}
+
+fn new_seed() -> Int { Random.below(1 << 48) }
+
+pub action pass_month() {
+  restart if running
+
+  @earlier_shapes = List.filled_by(@dogs.size, id => drawn_shape(id))
+  seed = new_seed()
+  @store.change(it => it.pass_month(seed))
+  await frames.play(0.6, seconds => @stretch = eased(seconds / 0.6))
+}
+
+pub fn tend(id: DogId, chore: Chore) {
+  @store.change(it => it.tend(id, chore)) catch refusal {
+    toasts.show(refusal.text, kind: :warning)
+  }
+}

@@ -1,0 +1,57 @@
+// What has happened this month, and what the breeder might do about it.
+import ./dog { Dog }
+import ./genes { Part }
+import ./kennel { Kennel }
+
+// By this age an ordinary part has stopped, so one that hasn't is news.
+const remarkable_age = 8
+
+pub fn news(kennel: Kennel) -> List<Text> {
+  if kennel.month == 0 {
+    return ["The kennel’s first twins look just alike, for now."]
+  }
+
+  arrivals = kennel.waiting.filter(household => household.arrived == kennel.month)
+  kennel.dogs.filter_map(dog => growth_news(dog, kennel.month - dog.born))
+    + arrivals.map(household => "{household.who.title()} is looking for a dog.")
+}
+
+fn growth_news(dog: Dog, age: Int) -> Text? {
+  if age == dog.genes.grown_at() { return "{dog.name} has stopped growing." }
+  if age < remarkable_age or dog.is_grown() { return none }
+  parts = Part.all.filter(part => dog.genes.schedule(part).grows_at(age - 1))
+  "{dog.name}’s {parts.map(part => Text(part.name)).join(" and ")} kept growing."
+}
+
+pub fn advice(kennel: Kennel) -> Text {
+  boarders = kennel.dogs.filter(dog => not dog.is_placed())
+  if boarders.first_where(dog => not dog.is_comfortable()) is some(dog) {
+    return "Measure {dog.name}, and refit the bed and ramp."
+  }
+
+  if kennel.month > 0 and boarders.first_where(dog => has_a_match(kennel, dog)) is some(dog) {
+    return "Somebody in town would suit {dog.name}."
+  }
+
+  if kennel.has_room_for_litter() and boarders.all(dog => dog.is_grown()) {
+    return "There’s room for twins. Pair two dogs."
+  }
+
+  "Press Next month, and see what happens."
+}
+
+fn has_a_match(kennel: Kennel, dog: Dog) -> Bool {
+  dog.is_grown() and kennel.waiting.any(household => household.accepts(dog.body()))
+}
+
+test "the news follows the first year" {
+  var kennel = Kennel()
+  expect advice(kennel) == "Press Next month, and see what happens."
+  kennel.pass_month(0)
+  expect news(kennel) == ["Benny Crumb is looking for a dog.", "Mrs Tibbs is looking for a dog."]
+  expect advice(kennel) == "Somebody in town would suit Marigold."
+  for _ in 1..9 { kennel.pass_month(0) }
+  expect news(kennel) == ["Pip’s legs kept growing.", "Button’s ears kept growing."]
+  for _ in 9..12 { kennel.pass_month(0) }
+  expect news(kennel) == ["Pip has stopped growing.", "Button has stopped growing."]
+}
