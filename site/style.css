@@ -16,3 +16,7 @@
 }
 
 html, body { background: var(--paper); color: var(--ink) }
+h2 { font-size: 1.45rem }
+h3 { font-size: 1.2rem }
+
+.sheet { padding: 1rem 1.2rem; border: 1px solid var(--rule); border-radius: 16px; background: var(--sheet) }

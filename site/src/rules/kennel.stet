@@ -74,6 +74,11 @@ pub fn Kennel.dog_living_with(self, who: Who) -> DogId? {
   @dogs.find_where(dog => dog.home?.household.who == who)
 }
 
+pub fn Kennel.descent(self, id: DogId) -> Text {
+  parents = @dogs[id].parents else return "Founder"
+  "{@dogs[parents.first].name} × {@dogs[parents.second].name}"
+}
+
 pub fn Kennel.tend(edit self, id: DogId, chore: Chore) {
   if id >= @dogs.size or @dogs[id].is_placed() { fail Refusal.not_here }
   @dogs[id].tend(chore)

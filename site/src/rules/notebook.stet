@@ -1,0 +1,38 @@
+// What the breeder knows of a dog's genes. One that was left to chance could be either parent's,
+// until the dog is measured at an age that tells the two apart.
+import ./dog { Dog, DogId }
+import ./genes { Gene, Part }
+
+// The two ages that a gene could be, which are the same once it's known.
+pub data Guess { early: Int, late: Int }
+pub data Forecast { start: Guess, stop: Guess }
+pub type Outlook = growing | maybe | resting
+
+pub fn either(a: Int, b: Int) -> Guess { Guess { early: min(a, b), late: max(a, b) } }
+
+fn guess(dogs: [Dog], id: DogId, gene: Gene) -> Guess {
+  dog = dogs[id]
+  known = either(dog.genes.age(gene), dog.genes.age(gene))
+  parents = dog.parents else return known
+  open = either(dogs[parents.first].genes.age(gene), dogs[parents.second].genes.age(gene))
+  if parents.chosen.has(gene) or dog.measured_at >= open.early { known } else { open }
+}
+
+pub fn forecast(dogs: [Dog], id: DogId, part: Part) -> Forecast {
+  Forecast {
+    start: guess(dogs, id, Gene { part, edge: :start }),
+    stop: guess(dogs, id, Gene { part, edge: :stop }),
+  }
+}
+
+// Whether the part grows in the month that begins at this age.
+pub fn Forecast.outlook(self, age: Int) -> Outlook {
+  if @start.late <= age < @stop.early { return :growing }
+  if @start.early <= age < @stop.late { :maybe } else { :resting }
+}
+
+fn Guess.words(self) -> Text {
+  if @early == @late { "{@early}" } else { "{@early} or {@late}" }
+}
+
+pub fn Forecast.words(self) -> Text { "from {@start.words()} until {@stop.words()} months" }

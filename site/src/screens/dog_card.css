@@ -1,0 +1,9 @@
+.dog-card { display: grid; grid-template-columns: repeat(auto-fit, minmax(min(100%, 18rem), 1fr)); gap: 1.2rem 2rem }
+.dog-card > div { display: flex; flex-direction: column; gap: 0.6rem; min-width: 0 }
+header { display: flex; align-items: center; gap: 0.6rem }
+header h3 { margin-right: auto }
+.about, .tape-note { color: var(--muted-foreground); font-size: 0.85rem }
+.about { margin-top: -0.6rem }
+
+.name-field { display: flex; flex-direction: row-reverse; align-items: center; justify-content: flex-end; gap: 0.4rem; color: var(--muted-foreground) }
+.name-field input { field-sizing: content; width: auto; min-width: 3rem; max-width: 100%; padding: 0; border-color: transparent; background: none; box-shadow: none; color: var(--ink); font: 700 1.6rem var(--font-heading) }

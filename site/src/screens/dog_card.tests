@@ -1,0 +1,41 @@
+import test_tabs { css, open_tab }
+
+with test_tabs
+
+test "the figures stay as they were until the puppy is measured" {
+  tab = open_tab("/")
+  for _ in 0..3 { tab.click("Next month") }
+  expect tab.texts(css(".about")) == ["3 months old · Marigold × Duchess"]
+  expect tab.texts(css(".taped")) == ["4 cm", "20 cm", "5 cm", "3 cm"]
+  expect tab.is_visible("Measured 3 months ago")
+  tab.click("Measure")
+  expect tab.texts(css(".taped")) == ["22 cm", "28 cm", "5 cm", "12 cm"]
+  expect tab.is_visible("Up to date")
+
+  tab.click("Button")
+  expect tab.is_visible("Measured 3 months ago")
+  tab.click("Measure everyone")
+  expect tab.is_visible("Up to date")
+}
+
+test "measuring shows which parent's gene a puppy has" {
+  tab = open_tab("/")
+  for _ in 0..5 { tab.click("Next month") }
+  expect tab.attribute(css(".bar-legs"), "aria-label") == "Legs: from 0 until 5 or 12 months"
+  expect tab.count(css(".bar-legs .month-growing")) == 5
+  expect tab.count(css(".bar-legs .month-maybe")) == 7
+  expect tab.texts(css(".initials .now")) == ["A"]
+  tab.click("Measure")
+  expect tab.count(css(".bar-legs .month-growing")) == 12
+}
+
+test "a half-typed name stays with its own dog, and a blank one is ignored" {
+  tab = open_tab("/")
+  tab.type("Name", "Sir Lan")
+  tab.click("Button")
+  expect tab.value("Name") == "Button"
+  tab.type("Name", "  ")
+  tab.click("Measure")
+  expect tab.value("Name") == "Button"
+  expect tab.texts(css(".boarder .name"))[4..] == ["Sir Lan", "Button"]
+}
