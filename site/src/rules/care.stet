@@ -40,5 +40,9 @@ pub fn Care.eaten_by(self, body: Body) -> Diet {
 pub fn care_for(body: Body, diet: Diet) -> Care {
   claim result.suits(body) and result.diet == diet
 
-  Care { diet, bed: body.back + 25, ramp: shortest_ramp(body) + ramp_slack / 2 }
+  Care {
+    diet,
+    bed: body.back + min(body.back * 3 / 4, 30),
+    ramp: shortest_ramp(body) + ramp_slack / 2,
+  }
 }

@@ -6,6 +6,7 @@ fn puppy(genes: Genes) -> Dog {
 
 test "legs can keep growing long after the rest has stopped" {
   var dog = puppy(Genes((0, 12), (2, 5), (3, 5), (0, 5)))
+  dog.tend(:set_care(Care { ..dog.care, bed: 50 }))
   for _ in 0..9 { dog.grow() }
   expect dog.body() == Body { legs: 58, back: 44, ears: 13, muzzle: 18 } and not dog.is_grown()
   for _ in 0..9 { dog.grow() }
@@ -15,14 +16,14 @@ test "legs can keep growing long after the rest has stopped" {
 test "a puppy that outgrows its bed grows slowly until it's measured and refitted" {
   var dog = puppy(Genes((0, 12), (0, 12), (3, 5), (0, 5)))
   for _ in 0..5 { dog.grow() }
-  expect dog.history.map(body => body.back) == [20, 28, 36, 44, 52, 58]
+  expect dog.history.map(body => body.back) == [20, 28, 36, 42, 48, 54]
 
   dog.tend(:refit)
   expect not dog.is_comfortable()
   dog.tend(:measure)
   dog.tend(:refit)
   dog.grow()
-  expect dog.body().back == 66 and dog.taped().back == 58
+  expect dog.body().back == 62 and dog.taped().back == 54
 }
 
 test "a household goes by the actual dog, and not by an old measurement" {

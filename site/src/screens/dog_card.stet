@@ -1,9 +1,11 @@
 // All that can be done for one dog in the kennel.
 import icons { Icon }
+import ../art/bedroom { Bedroom }
 import ../game
 import ../rules/calendar { age_text }
 import ../rules/dog { Dog, DogId }
 import ../rules/looks { longest_name }
+import ./care_controls { CareControls }
 import ./growth_chart { GrowthChart, Legend }
 
 pub view DogCard(id: DogId) {
@@ -13,6 +15,7 @@ pub view DogCard(id: DogId) {
     <div>
       <NameField id={id} key={id}/>
       <p class="about">"{age_text(game.kennel.month - @dog.born)} · {game.kennel.descent(id)}"</p>
+      <Bedroom dog={@dog} shape={game.drawn_shape(id)}/>
     </div>
     <div>
       <header>
@@ -25,6 +28,7 @@ pub view DogCard(id: DogId) {
       <GrowthChart id={id}/>
       <Legend/>
     </div>
+    <div><CareControls id={id}/></div>
   </section>
 }
 

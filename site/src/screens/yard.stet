@@ -1,6 +1,6 @@
 // The dogs that have no home yet, lined up at one scale.
+import ../art/bedroom { at_home }
 import ../art/figure { Figure }
-import ../art/pose { Pose }
 import ../art/seasons { Backdrop }
 import ../game
 import ../rules/dog { Dog, DogId }
@@ -31,11 +31,7 @@ pub view Yard(selected: DogId?, on.select: DogId) {
         >
           <svg viewBox="{left} {-height} {room} {height + 3.0}" aria-hidden="true">
             <ellipse class="shadow" cx={-shape.back / 2.0} rx={shape.back / 2.0 + 8.0} ry="2.6"/>
-            <Figure
-              shape={shape}
-              looks={dog.looks}
-              pose={Pose { gloom: if dog.is_comfortable() { 0.0 } else { 1.0 } }}
-            />
+            <Figure shape={shape} looks={dog.looks} pose={at_home(dog)}/>
           </svg>
           <span class="name">{dog.name}</span>
           <small class.unhappy={not dog.is_comfortable()}>{condition(dog)}</small>

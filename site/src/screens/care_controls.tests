@@ -1,0 +1,41 @@
+import test_tabs { css, open_tab }
+
+with test_tabs
+
+test "each month's growth goes by that month's meals" {
+  tab = open_tab("/")
+  tab.click("Hearty")
+  expect tab.is_visible("A month’s growth: legs +7, back +10, ears +5, muzzle +4 cm.")
+  tab.click("Next month")
+  tab.click("Light")
+  tab.click("Next month")
+  tab.click("Measure")
+  expect tab.texts(css(".taped")) == ["16 cm", "20 cm", "5 cm", "9 cm"]
+}
+
+test "an outgrown bed isn't mended by refitting it to an old measurement" {
+  tab = open_tab("/")
+  for _ in 0..5 { tab.click("Next month") }
+  expect tab.texts(css(".fit")) == ["35 cm, too short", "53 cm, just right"]
+  expect tab.is_visible("Measure Pip, and refit the bed and ramp.")
+  tab.click("Refit to last measurement")
+  expect tab.texts(css(".fit"))[0] == "35 cm, too short"
+
+  tab.click("Measure")
+  tab.click("Refit to last measurement")
+  expect tab.texts(css(".fit")) == ["72 cm, just right", "49 cm, just right"]
+  expect tab.texts(css(".boarder small"))[4..] == ["growing", "needs a refit"]
+}
+
+test "the sliders resize the furniture, and a wrong size spoils a puppy's appetite" {
+  tab = open_tab("/")
+  tab.type("Bed", "60")
+  tab.type("Ramp", "100")
+  expect tab.texts(css(".fit")) == ["60 cm, just right", "100 cm, too long"]
+  expect tab.attribute(css(".basket"), "width") == "60"
+  expect tab.attribute(css(".ramp"), "d") == "M 0 0 h 100 v -24 Z"
+  tab.click("Hearty")
+  tab.click("Next month")
+  tab.click("Measure")
+  expect tab.texts(css(".taped"))[0] == "9 cm"
+}
