@@ -6,3 +6,9 @@ header p { font: italic 1.1rem var(--font-heading); opacity: 0.8 }
 
 .bar { position: sticky; top: 0; z-index: 5; display: flex; flex-wrap: wrap; align-items: center; gap: 0.5rem 1rem; padding: 0.6rem 0; background: var(--paper) }
 .date { margin-left: auto; font: 700 1.2rem var(--font-heading) }
+
+.bar :global([role=tablist]) { gap: 0.2rem; margin: 0; border: 0; box-shadow: none }
+.bar :global([role=tab]) { padding: 0.35rem clamp(0.6rem, 1.5vw, 1rem); border: 0; border-radius: 2rem; box-shadow: none; color: var(--ink); font: 700 1.1rem var(--font-heading) }
+.bar :global([role=tab]:hover) { background: var(--secondary) }
+.bar :global([role=tab][aria-selected=true]) { background: var(--ink); color: var(--sheet) }
+main :global([role=tabpanel]) { display: block; margin: 0; padding: 0 }

@@ -1,8 +1,11 @@
 import icons { Icon }
+import widgets/tabs
 import widgets/toasts
 import ./game
+import ./navigation { Screen }
 import ./rules/calendar { date_of }
 import ./screens/kennel_screen { KennelScreen }
+import ./screens/pairing_screen { PairingScreen }
 
 view Page() {
   <main>
@@ -11,12 +14,26 @@ view Page() {
       <p>"Breed odd dogs. Find the household that each one was made for."</p>
     </header>
     <div class="bar">
+      <tabs.Tabs
+        id="screens"
+        aria-label="Screens"
+        items={Screen.all}
+        selected={navigation.screen}
+        on.select={navigation.go_to(value)}
+      >
+        view label(screen) { {screen.label} }
+      </tabs.Tabs>
       <span class="date">{date_of(game.kennel.month)}</span>
       <button class="primary" on.click={game.pass_month()}>
         "Next month" <Icon name={icons.arrow_right}/>
       </button>
     </div>
-    <KennelScreen/>
+    <tabs.Panel id="screens">
+      match navigation.screen {
+        :kennel => <KennelScreen/>
+        :pairing => <PairingScreen/>
+      }
+    </tabs.Panel>
     <toasts.ToastList/>
   </main>
 }

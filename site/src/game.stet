@@ -4,7 +4,8 @@ import widgets/toasts
 import ./art/pose { Shape, eased, shape_of }
 import ./frames
 import ./rules/dog { Chore, DogId }
-import ./rules/kennel { Kennel }
+import ./rules/kennel { Kennel, Refusal }
+import ./rules/pairing { Picks, litter_size }
 
 live store = storage.slot("kennel", Kennel())
 
@@ -35,7 +36,19 @@ pub action pass_month() {
 }
 
 pub fn tend(id: DogId, chore: Chore) {
-  @store.change(it => it.tend(id, chore)) catch refusal {
-    toasts.show(refusal.text, kind: :warning)
-  }
+  @store.change(it => it.tend(id, chore)) catch refusal { explain(refusal) }
 }
+
+// Returns the elder twin.
+pub fn pair(first: DogId, second: DogId, picks: Picks) -> DogId? {
+  seed = new_seed()
+  @store.change(it => it.pair(first, second, picks, seed)) catch refusal {
+    explain(refusal)
+    return none
+  }
+
+  @dogs.size - litter_size
+}
+
+// The screens offer only what's allowed, so this is seen when another tab has got there first.
+fn explain(refusal: Refusal) { toasts.show(refusal.text, kind: :warning) }

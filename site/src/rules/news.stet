@@ -2,18 +2,22 @@
 import ./dog { Dog }
 import ./genes { Part }
 import ./kennel { Kennel }
+import ./pairing { litter_size }
 
 // By this age an ordinary part has stopped, so one that hasn't is news.
 const remarkable_age = 8
 
 pub fn news(kennel: Kennel) -> List<Text> {
-  if kennel.month == 0 {
-    return ["The kennel’s first twins look just alike, for now."]
-  }
-
   arrivals = kennel.waiting.filter(household => household.arrived == kennel.month)
-  kennel.dogs.filter_map(dog => growth_news(dog, kennel.month - dog.born))
+  births(kennel)
+    + kennel.dogs.filter_map(dog => growth_news(dog, kennel.month - dog.born))
     + arrivals.map(household => "{household.who.title()} is looking for a dog.")
+}
+
+fn births(kennel: Kennel) -> List<Text> {
+  names = kennel.dogs.filter(dog => dog.born == kennel.month).map(dog => dog.name)
+  names.chunks(litter_size)
+    .map(twins => "{twins.join(" and ")} were born this month, and look quite ordinary so far.")
 }
 
 fn growth_news(dog: Dog, age: Int) -> Text? {

@@ -1,9 +1,9 @@
-.chart { display: grid; grid-template-columns: auto 1fr 3.4rem; align-items: center; gap: 0.35rem 0.6rem }
+.chart { --bar-height: 1.6rem; display: grid; grid-template-columns: auto 1fr 3.4rem; align-items: center; gap: 0.35rem 0.6rem }
 .part { grid-column: 1; font-weight: 600 }
 .taped { font-variant-numeric: tabular-nums; font-weight: 600; text-align: end }
 .stale { font-style: italic; font-weight: 400; opacity: 0.75 }
 
-.months { display: grid; grid-template-columns: repeat(12, 1fr); gap: 2px; height: 1.25rem }
+.months { display: grid; grid-template-columns: repeat(12, 1fr); gap: 2px; height: var(--bar-height, 1.25rem) }
 .months span, .legend i { border-radius: 3px }
 .initials { grid-column: 2; font-size: 0.75rem; line-height: 1.25rem; text-align: center }
 .initials .now { background: var(--ink); color: var(--sheet) }
