@@ -6,6 +6,7 @@ import ./navigation { Screen }
 import ./rules/calendar { date_of }
 import ./screens/kennel_screen { KennelScreen }
 import ./screens/pairing_screen { PairingScreen }
+import ./screens/town_screen { TownScreen }
 
 view Page() {
   <main>
@@ -32,6 +33,7 @@ view Page() {
       match navigation.screen {
         :kennel => <KennelScreen/>
         :pairing => <PairingScreen/>
+        :town => <TownScreen/>
       }
     </tabs.Panel>
     <toasts.ToastList/>

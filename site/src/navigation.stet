@@ -5,6 +5,7 @@ import ./rules/dog { DogId }
 pub table Screen | label: Str {
   kennel         | "Kennel"
   pairing        | "Pairing"
+  town           | "Town"
 }
 
 pub var screen = Screen.kennel

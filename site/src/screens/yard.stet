@@ -41,7 +41,7 @@ pub view Yard(selected: DogId?, on.select: DogId) {
   </div>
 }
 
-fn condition(dog: Dog) -> Text {
+pub fn condition(dog: Dog) -> Text {
   if not dog.is_comfortable() {
     "needs a refit"
   } else if dog.is_grown() {

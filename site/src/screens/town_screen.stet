@@ -1,0 +1,56 @@
+// The households that are waiting, each held up against one dog's last measurements.
+import icons { Icon }
+import ../art/figure { Portrait }
+import ../game
+import ../navigation
+import ../rules/dog { DogId }
+import ./dog_card { tape_note }
+import ./household_card { HouseholdCard }
+import ./yard { condition }
+
+pub view TownScreen() {
+  if navigation.dog is some(id) {
+    <DogsOnLeads selected={id}/>
+  } else {
+    <p class="lead">"Every dog has a home. Pair two of them, and come back with a grown puppy."</p>
+  }
+  <div class="households">
+    for household in game.kennel.waiting key household.who.place() {
+      <HouseholdCard household={household} dog={navigation.dog.map(id => game.dogs[id])}/>
+    }
+  </div>
+  if game.kennel.waiting.is_empty() {
+    <p class="sheet blank">
+      "Nobody is looking just now. Raise an odd enough dog, and somebody will come."
+    </p>
+  }
+}
+
+view DogsOnLeads(selected: DogId) {
+  live dog = game.dogs[selected]
+
+  <p class="lead">"Who’s coming to town? A dog has to pass everything that a household lists."</p>
+  <div class="strip" role="group" aria-label="Dogs to take">
+    for id in game.boarders {
+      boarder = game.dogs[id]
+      <button
+        class="plain tile"
+        aria-label={boarder.name}
+        aria-pressed={id == selected}
+        on.click={navigation.choose(id)}
+      >
+        <span class="picture"><Portrait body={boarder.body()} looks={boarder.looks}/></span>
+        <b>{boarder.name}</b>
+        <small class.bad={not boarder.is_comfortable()}>{condition(boarder)}</small>
+      </button>
+    }
+  </div>
+  if not @dog.is_measured() {
+    <p class="stale">
+      <span>"{tape_note(@dog)}. {@dog.name} may have grown out of the figures below."</span>
+      <button class="small" on.click={game.tend(selected, :measure)}>
+        <Icon name={icons.ruler}/>"Measure"
+      </button>
+    </p>
+  }
+}
