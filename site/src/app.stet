@@ -7,6 +7,7 @@ import ./rules/calendar { date_of }
 import ./screens/kennel_screen { KennelScreen }
 import ./screens/pairing_screen { PairingScreen }
 import ./screens/town_screen { TownScreen }
+import ./screens/visit { VisitDialog }
 
 view Page() {
   <main>
@@ -36,6 +37,7 @@ view Page() {
         :town => <TownScreen/>
       }
     </tabs.Panel>
+    <VisitDialog/>
     <toasts.ToastList/>
   </main>
 }

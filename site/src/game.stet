@@ -4,6 +4,7 @@ import widgets/toasts
 import ./art/pose { Shape, eased, shape_of }
 import ./frames
 import ./rules/dog { Chore, DogId }
+import ./rules/households { Who }
 import ./rules/kennel { Kennel, Refusal }
 import ./rules/pairing { Picks, litter_size }
 
@@ -48,6 +49,16 @@ pub fn pair(first: DogId, second: DogId, picks: Picks) -> DogId? {
   }
 
   @dogs.size - litter_size
+}
+
+// Returns whether the dog has moved in.
+pub fn place(id: DogId, who: Who) -> Bool {
+  @store.change(it => it.place(id, who)) catch refusal {
+    explain(refusal)
+    return false
+  }
+
+  true
 }
 
 // The screens offer only what's allowed, so this is seen when another tab has got there first.

@@ -39,6 +39,9 @@ pub data Pose {
 
 pub Pose is vector
 
+// A stooping dog holds its head this far forward, to keep its nose clear of its legs.
+pub const stoop_lead = 9.0
+
 // Goes from 0 to 1 as `share` does, but starts and ends gently.
 pub fn eased(share: F64) -> F64 {
   t = share.clamp(0.0, 1.0)

@@ -1,14 +1,18 @@
 // Works out the outlines of a dog from its shape and pose. The front of its chest is at x = 0.
 import math { pi }
 import ../rules/body { ear_rise, head_lead, head_rise, head_stoop }
-import ./pose { Pose, Shape }
+import ./pose { Pose, Shape, stoop_lead }
 
 pub data Skeleton { shape: Shape, pose: Pose }
 pub data Leg { whole: Text, sock: Text }
 
 // The torso is sheared and not turned, so that the legs stay under it on a staircase.
-fn Skeleton.slope(self) -> F64 { (@pose.hind - @pose.front) / @shape.back }
-fn Skeleton.belly_y(self) -> F64 { -@shape.legs - @pose.front }
+// It only tilts so far, and after that the higher pair of legs has to fold.
+fn Skeleton.slope(self) -> F64 { ((@pose.hind - @pose.front) / @shape.back).clamp(-0.5, 0.5) }
+
+fn Skeleton.belly_y(self) -> F64 {
+  -@shape.legs - min(@pose.front, @pose.hind - @slope() * @shape.back)
+}
 
 pub fn Skeleton.torso_place(self) -> Text { "matrix(1 {@slope()} 0 1 0 {@belly_y()})" }
 
@@ -18,7 +22,10 @@ pub fn Skeleton.torso(self) -> Text {
 }
 
 pub fn Skeleton.head(self) -> (F64, F64) {
-  (F64(head_lead) + 9.0 * @pose.stoop, @belly_y() - F64(head_rise) + F64(head_stoop) * @pose.stoop)
+  (
+    F64(head_lead) + stoop_lead * @pose.stoop,
+    @belly_y() - F64(head_rise) + F64(head_stoop) * @pose.stoop,
+  )
 }
 
 pub fn Skeleton.neck(self) -> Text {
@@ -47,7 +54,8 @@ fn Skeleton.leg(self, x: F64, ground: F64, outward: F64, beat: F64) -> Leg {
   raised = 0.45 * reach * max(0.0, (@phase() + beat).cos())
   paw_y = -ground - 2.4 - raised
   bend = if outward > 0.0 { raised } else { -raised - min(@shape.legs * 0.1, 4.5) }
-  (knee_x, knee_y) = ((x + paw_x) / 2.0 + bend, top + (paw_y - top) * 0.6)
+  slack = max(0.0, @shape.legs - raised - (paw_y - top))
+  (knee_x, knee_y) = ((x + paw_x) / 2.0 + bend + outward * slack * 0.55, top + (paw_y - top) * 0.6)
   lower = "{knee_x} {knee_y} L {paw_x} {paw_y} h 2.6"
   Leg { whole: "M {x} {top} L {lower}", sock: "M {lower}" }
 }

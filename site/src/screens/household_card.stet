@@ -1,11 +1,13 @@
 import icons { Icon }
 import ../art/people { Face }
+import ../game
 import ../rules/body { Body }
-import ../rules/dog { Dog }
+import ../rules/dog { DogId }
 import ../rules/households { Household }
 import ../rules/hurdles { Hurdle }
+import ./visit
 
-pub view HouseholdCard(household: Household, dog: Dog?) {
+pub view HouseholdCard(household: Household, visitor: DogId?) {
   live who = household.who
 
   <article class="sheet household" aria-label={@who.title()}>
@@ -20,9 +22,26 @@ pub view HouseholdCard(household: Household, dog: Dog?) {
     </header>
     <p class="request">"“{@who.request()}”"</p>
     <ul>
-      for i, hurdle in household.hurdles key i { <HurdleLine hurdle={hurdle} body={dog?.taped()}/> }
+      for i, hurdle in household.hurdles key i {
+        <HurdleLine hurdle={hurdle} body={visitor.map(id => game.dogs[id].taped())}/>
+      }
     </ul>
+    if visitor is some(id) { <VisitButton household={household} id={id}/> }
   </article>
+}
+
+view VisitButton(household: Household, id: DogId) {
+  live dog = game.dogs[id]
+
+  if not @dog.is_grown() {
+    <button disabled>"{@dog.name} is still growing"</button>
+  } else if not @dog.is_comfortable() {
+    <button disabled>"{@dog.name} needs a refit first"</button>
+  } else {
+    <button class.primary={household.accepts(@dog.taped())} on.click={visit.begin(id, household)}>
+      "Visit {household.who.title()}"
+    </button>
+  }
 }
 
 // What a hurdle asks for, and how a body does at it if there's one to compare.

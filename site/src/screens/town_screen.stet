@@ -16,7 +16,7 @@ pub view TownScreen() {
   }
   <div class="households">
     for household in game.kennel.waiting key household.who.place() {
-      <HouseholdCard household={household} dog={navigation.dog.map(id => game.dogs[id])}/>
+      <HouseholdCard household={household} visitor={navigation.dog}/>
     }
   </div>
   if game.kennel.waiting.is_empty() {

@@ -1,0 +1,196 @@
+// What a dog does at each hurdle of a visit, as a series of poses. The hurdle begins at x = 0.
+import ../rules/body { Body, head_lead, head_radius, head_rise, head_stoop }
+import ../rules/hurdles { Hurdle }
+import ./pose { Pose, Shape, eased, shape_of, stoop_lead }
+
+// The dog takes this long to get from the pose before to this one.
+data Beat { seconds: F64, pose: Pose }
+
+pub type Act {
+  beats: List<Beat>,
+  // The moment at which it's plain whether the dog fits.
+  pub readonly crux: F64,
+}
+
+const walking_speed = 85.0
+const run_up = 60.0
+pub const patch_width = 70.0
+
+pub fn Act.seconds(self) -> F64 { @beats.sum(beat => beat.seconds) }
+pub fn Act.poses(self) -> List<Pose> { @beats.map(beat => beat.pose) }
+fn Act.last(self) -> Pose { @beats[@beats.size - 1].pose }
+
+pub fn Act.pose_at(self, seconds: F64) -> Pose {
+  var from = @beats[0].pose, left = seconds
+  for beat in @beats[1..] {
+    if left < beat.seconds {
+      return from + (beat.pose - from) * eased(left / beat.seconds)
+    }
+
+    left -= beat.seconds
+    from = beat.pose
+  }
+
+  @last()
+}
+
+fn enter(x: F64) -> Act {
+  var act = Act { beats: [Beat { seconds: 0.0, pose: Pose { x: x - run_up } }], crux: 0.0 }
+  act.walk_to(x)
+  act
+}
+
+fn Act.then(edit self, seconds: F64, pose: Pose) { @beats.push(Beat { seconds, pose }) }
+
+fn Act.walk_to(edit self, x: F64) {
+  seconds = 0.25 + (x - @last().x).abs() / walking_speed
+  @then(0.08, Pose { ..@last(), stride: 1.0 })
+  @then(seconds, Pose { ..@last(), x })
+  @then(0.08, Pose { ..@last(), stride: 0.0 })
+}
+
+fn Act.reach_crux(edit self) {
+  @crux = @seconds()
+  @then(0.6, @last())
+}
+
+pub fn attempt(hurdle: Hurdle, body: Body) -> Act {
+  (shape, cm, passes) = (shape_of(body), F64(hurdle.cm), hurdle.passes(body))
+  var act = match hurdle.fixture {
+    :cat_flap | :low_door => go_under(shape, cm, passes)
+    :lift => ride_lift(shape, cm, passes)
+    :stairs => if passes { climb(shape, cm) } else { scrabble(shape, cm) }
+    :gap => bridge(shape, cm, passes)
+    :nettles => wade(passes)
+    :hand => look_up(15.0)
+    :bell => look_up(90.0)
+    :jar => rummage(shape, cm, passes)
+    :bowl => dine(shape, cm)
+    :dust => wade(true)
+  }
+
+  act.then(0.3, Pose { ..act.last(), gloom: if passes { 0.0 } else { 1.0 } })
+  act.then(1.0, act.last())
+  act
+}
+
+// The last act of a visit, in which the dog meets its host.
+pub fn greeting(body: Body, is_accepted: Bool) -> Act {
+  var act = enter(-shape_of(body).nose())
+  act.crux = act.seconds()
+  if is_accepted {
+    for hop in [12.0, 0.0, 12.0, 0.0] {
+      act.then(0.2, Pose { ..act.last(), front: hop, hind: hop * 0.6, nod: -20.0 })
+    }
+  } else {
+    act.then(0.5, Pose { ..act.last(), gloom: 1.0, nod: 15.0 })
+  }
+
+  act
+}
+
+fn go_under(shape: Shape, lintel: F64, passes: Bool) -> Act {
+  // A dog that's only a little too tall gets its muzzle under, and bumps its forehead.
+  bump = if lintel > shape.height() - 5.0 { shape.nose() - shape.muzzle } else { shape.nose() }
+  var act = enter(if passes { 4.0 } else { -bump })
+  act.reach_crux()
+  act.walk_to(if passes { shape.back + 26.0 } else { -bump - 8.0 })
+  act
+}
+
+fn ride_lift(shape: Shape, width: F64, passes: Bool) -> Act {
+  var act = enter(width - shape.nose())
+  act.reach_crux()
+  if passes {
+    act.then(1.0, Pose { ..act.last(), front: 30.0, hind: 30.0 })
+  }
+
+  act
+}
+
+pub fn step_count(rise: F64) -> Int {
+  if rise < 25.0 { 3 } else { 2 }
+}
+
+pub fn tread(shape: Shape) -> F64 { max(shape.back - 12.0, shape.nose() + 16.0) }
+
+// The front paws go up a step, and then the hind ones follow.
+fn climb(shape: Shape, rise: F64) -> Act {
+  var act = enter(-2.0)
+  for step in 0..step_count(rise) {
+    (edge, top) = (F64(step) * tread(shape), F64(step + 1) * rise)
+    act.then(0.3, Pose { ..act.last(), x: edge + 1.0, front: top, hind: top - rise, stride: 0.0 })
+    act.then(0.2, Pose { ..act.last(), x: edge + 10.0 })
+    if step == 0 { act.reach_crux() }
+    act.then(0.1 + shape.back / 200.0, Pose {
+      ..act.last(),
+      x: edge + shape.back - 13.0,
+      stride: 0.4,
+    })
+  }
+
+  act.then(0.3, Pose { ..act.last(), hind: act.last().front })
+  act.walk_to(act.last().x + 20.0)
+  act
+}
+
+fn scrabble(shape: Shape, rise: F64) -> Act {
+  var act = enter(if rise > shape.legs + 12.0 { -shape.nose() } else { -4.0 })
+  for paws in [1.0, 0.2, 1.0] {
+    act.then(0.25, Pose { ..act.last(), front: paws * shape.legs * 0.8 })
+  }
+
+  act.reach_crux()
+  act.then(0.25, Pose { ..act.last(), front: 0.0 })
+  act
+}
+
+fn bridge(shape: Shape, width: F64, passes: Bool) -> Act {
+  across = if passes { (shape.back + width) / 2.0 } else { min(shape.back, width - 8.0) }
+  var act = enter(0.0)
+  act.then(0.3, Pose { front: 10.0, stride: 0.5 })
+  act.then(0.7, Pose { x: across, front: 10.0, splay: 1.0 })
+  act.then(0.25, Pose { ..act.last(), front: if passes { 0.0 } else { -16.0 } })
+  act.reach_crux()
+  if passes {
+    act.then(0.2, Pose { x: across + 6.0, hind: 10.0, stride: 0.5, splay: 1.0 })
+    act.then(0.7, Pose { x: width + shape.back + 4.0, hind: 10.0, stride: 0.5 })
+    act.then(0.2, Pose { x: act.last().x })
+  }
+
+  act
+}
+
+fn wade(gets_through: Bool) -> Act {
+  var act = enter(if gets_through { patch_width / 2.0 } else { 10.0 })
+  act.reach_crux()
+  act.walk_to(if gets_through { patch_width + 20.0 } else { -20.0 })
+  act
+}
+
+fn look_up(degrees: F64) -> Act {
+  var act = enter(-F64(head_lead))
+  act.then(0.5, Pose { ..act.last(), nod: -degrees })
+  act.reach_crux()
+  act
+}
+
+fn rummage(shape: Shape, depth: F64, passes: Bool) -> Act {
+  var act = enter(min(shape.muzzle, depth) - shape.nose())
+  act.reach_crux()
+  if passes { act.walk_to(-shape.nose() - 12.0) }
+  act
+}
+
+// The dog points its nose at the food, and then stoops as much as it needs to, or as much as it
+// can.
+fn dine(shape: Shape, food_height: F64) -> Act {
+  nose = F64(head_radius) + shape.muzzle
+  drop = shape.legs + F64(head_rise) - food_height
+  nod = (drop / nose).clamp(-1.0, 1.0).asin()
+  stoop = ((drop - nose) / F64(head_stoop)).clamp(0.0, 1.0)
+  var act = enter(-F64(head_lead) - stoop * stoop_lead - nose * nod.cos())
+  act.then(0.6, Pose { ..act.last(), nod: nod.to_degrees(), stoop })
+  act.reach_crux()
+  act
+}

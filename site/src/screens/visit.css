@@ -1,0 +1,5 @@
+.visit { width: min(58rem, 100vw - 1rem); max-width: none; padding: clamp(0.7rem, 2vw, 1.2rem); background: var(--sheet); color: var(--ink) }
+.visit[open] { display: grid; grid-template-columns: minmax(0, 1fr); gap: 0.7rem }
+.results { display: grid; grid-template-columns: repeat(auto-fit, minmax(12rem, 1fr)); gap: 0 1.6rem }
+footer { display: flex; flex-wrap: wrap; align-items: center; justify-content: end; gap: 0.5rem; margin: 0 }
+.caption { flex: 1 1 18rem; min-height: 2.6em; align-content: center; color: var(--ink); font: 1.15rem/1.3 var(--font-heading) }
