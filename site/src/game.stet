@@ -8,6 +8,8 @@ import ./rules/households { Who }
 import ./rules/kennel { Kennel, Refusal }
 import ./rules/pairing { Picks, litter_size }
 
+const stretch_time = 0.6
+
 live store = storage.slot("kennel", Kennel())
 
 pub live kennel = @store.value
@@ -33,7 +35,7 @@ pub action pass_month() {
   @earlier_shapes = List.filled_by(@dogs.size, id => drawn_shape(id))
   seed = new_seed()
   @store.change(it => it.pass_month(seed))
-  await frames.play(0.6, seconds => @stretch = eased(seconds / 0.6))
+  await frames.play(stretch_time, stretch_time, seconds => @stretch = eased(seconds / stretch_time))
 }
 
 pub fn tend(id: DogId, chore: Chore) {

@@ -17,7 +17,6 @@ const run_up = 60.0
 pub const patch_width = 70.0
 
 pub fn Act.seconds(self) -> F64 { @beats.sum(beat => beat.seconds) }
-pub fn Act.poses(self) -> List<Pose> { @beats.map(beat => beat.pose) }
 fn Act.last(self) -> Pose { @beats[@beats.size - 1].pose }
 
 pub fn Act.pose_at(self, seconds: F64) -> Pose {
@@ -33,6 +32,9 @@ pub fn Act.pose_at(self, seconds: F64) -> Pose {
 
   @last()
 }
+
+// All but the first two poses, in which the dog is still setting off.
+pub fn Act.poses_on_stage(self) -> List<Pose> { @beats[2..].map(beat => beat.pose) }
 
 fn enter(x: F64) -> Act {
   var act = Act { beats: [Beat { seconds: 0.0, pose: Pose { x: x - run_up } }], crux: 0.0 }

@@ -27,7 +27,6 @@ pub view Figure(shape: Shape, looks: Looks, pose: Pose = Pose {}) {
     class="figure coat-{looks.coat.name}"
     class.glum={pose.gloom > 0.5}
     transform="translate({pose.x} 0)"
-    opacity={1.0 - pose.fade}
   >
     for i, leg in @bones.legs(false) key i {
       <path class="leg ink" d={leg.whole}/>

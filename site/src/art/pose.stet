@@ -34,7 +34,6 @@ pub data Pose {
   stoop: F64 = 0.0,
   splay: F64 = 0.0,
   gloom: F64 = 0.0,
-  fade: F64 = 0.0,
 }
 
 pub Pose is vector

@@ -3,3 +3,4 @@
 .results { display: grid; grid-template-columns: repeat(auto-fit, minmax(12rem, 1fr)); gap: 0 1.6rem }
 footer { display: flex; flex-wrap: wrap; align-items: center; justify-content: end; gap: 0.5rem; margin: 0 }
 .caption { flex: 1 1 18rem; min-height: 2.6em; align-content: center; color: var(--ink); font: 1.15rem/1.3 var(--font-heading) }
+.replay { min-width: 7rem }

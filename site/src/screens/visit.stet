@@ -1,9 +1,13 @@
 // A trial visit, which goes by the dog's actual body, and may end with it moving in.
 import widgets/dialog
 import widgets/toasts
+import ../art/acts { attempt, greeting }
+import ../art/stage { GreetingScene, HurdleScene }
+import ../frames
 import ../game
 import ../rules/dog { Dog, DogId }
 import ../rules/households { Household }
+import ./captions { caption, verdict }
 import ./household_card { HurdleLine }
 
 data Trial { id: DogId, dog: Dog, household: Household }
@@ -31,28 +35,59 @@ pub view VisitDialog() {
   }
 }
 
+// There's a scene for each hurdle, and then one for the verdict.
 view Visit(visit: Trial) {
-  live is_accepted = visit.household.accepts(visit.dog.body())
+  var scene = 0
+  var seconds = 0.0
 
-  <h2>"{visit.dog.name} visits {visit.household.who.title()}"</h2>
+  live dog = visit.dog
+  live who = visit.household.who
+  live hurdles = visit.household.hurdles
+  live is_accepted = visit.household.accepts(@dog.body())
+  live acts =
+    @hurdles.map(hurdle => attempt(hurdle, @dog.body())) + [greeting(@dog.body(), @is_accepted)]
+  live act = @acts[@scene]
+  live is_past_crux = @seconds >= @act.crux
+
+  action play_from(first: Int) {
+    restart if running
+
+    for next in first..@acts.size {
+      @scene = next
+      await frames.play(@act.seconds(), @act.crux, now => @seconds = now)
+    }
+  }
+
+  task start { play_from(0) }
+
+  <h2>"{@dog.name} visits {@who.title()}"</h2>
+  if @hurdles.get(@scene) is some(hurdle) {
+    <HurdleScene key={@scene} dog={@dog} who={@who} hurdle={hurdle} act={@act} seconds={@seconds}/>
+  } else {
+    <GreetingScene dog={@dog} who={@who} is_accepted={@is_accepted} act={@act} seconds={@seconds}/>
+  }
   <ul class="results">
-    for i, hurdle in visit.household.hurdles key i {
-      <HurdleLine hurdle={hurdle} body={visit.dog.body()}/>
+    for i, hurdle in @hurdles key i {
+      is_tried = i < @scene or (i == @scene and @is_past_crux)
+      <HurdleLine hurdle={hurdle} body={if is_tried { @dog.body() } else { none }}/>
     }
   </ul>
   <footer>
-    <p class="caption" role="status">{verdict(visit)}</p>
-    <button on.click={end()}>"Close"</button>
-    if @is_accepted and not visit.dog.is_placed() {
-      <button class="primary" on.click={move_in(visit)}>"Let {visit.dog.name} stay"</button>
+    <p class="caption" role="status">
+      match @hurdles.get(@scene) {
+        some(hurdle) if @is_past_crux => "{caption(@dog, hurdle)}"
+        some(hurdle) => "{hurdle.fixture.label}…"
+        none => "{verdict(@dog, @is_accepted)}"
+      }
+    </p>
+    is_over = @scene == @hurdles.size
+    // This comes first, so that a second press of Skip can't land on it.
+    if is_over and @is_accepted and not @dog.is_placed() {
+      <button class="primary" on.click={move_in(visit)}>"Let {@dog.name} stay"</button>
     }
+    <button class="replay" on.click={play_from(if is_over { 0 } else { @hurdles.size })}>
+      if is_over { "Watch again" } else { "Skip" }
+    </button>
+    <button on.click={end()}>"Close"</button>
   </footer>
-}
-
-fn verdict(visit: Trial) -> Text {
-  if visit.household.accepts(visit.dog.body()) {
-    "{visit.dog.name} might have been made for the place."
-  } else {
-    "{visit.dog.name} is a very good dog, for some other house."
-  }
 }

@@ -1,10 +1,11 @@
-import test_tabs { css, open_tab }
+import test_tabs { becomes_true, css, open_tab, wait }
 
 with test_tabs
 
 test "a dog that passes everything can stay, and the household stops looking" {
   tab = open_tab("/")
   for step in ["Town", "Bolster", "Visit Captain Okafor"] { tab.click(step) }
+  tab.click("Skip")
   expect tab.texts(css(".results .reading")) == ["84 cm passes", "42 cm passes", "0 cm passes"]
   tab.click("Let Bolster stay")
   expect tab.is_visible("Bolster now lives with Captain Okafor.")
@@ -15,6 +16,7 @@ test "a dog that passes everything can stay, and the household stops looking" {
 test "a dog that misses one thing can't stay" {
   tab = open_tab("/")
   for step in ["Town", "Marigold", "Visit Mr Longfellow"] { tab.click(step) }
+  tab.click("Skip")
   expect tab.texts(css(".results .reading")) == ["78 cm passes", "52 cm passes", "78 cm fails"]
   expect tab.is_visible("Marigold is a very good dog, for some other house.")
   expect tab.count(css(".visit .primary")) == 0
@@ -37,12 +39,13 @@ test "a visit goes by the actual dog, whatever the old figures say" {
   tab.click("Town")
   expect tab.texts(css(".reading"))[3..6] == ["30 cm passes", "4 cm fails", "30 cm fails"]
   tab.click("Visit Mr Longfellow")
+  tab.click("Skip")
   expect tab.texts(css(".results .reading")) == ["102 cm passes", "76 cm passes", "102 cm passes"]
 }
 
 test "a dog isn't placed twice from two tabs" {
   (tab, other) = (open_tab("/"), open_tab("/"))
-  for step in ["Town", "Bolster", "Visit Captain Okafor"] {
+  for step in ["Town", "Bolster", "Visit Captain Okafor", "Skip"] {
     tab.click(step)
     other.click(step)
   }
@@ -51,4 +54,48 @@ test "a dog isn't placed twice from two tabs" {
   other.click("Let Bolster stay")
   expect other.is_visible("That dog isn’t in the kennel.")
   expect other.texts(css(".household h3")) == ["Mr Longfellow", "Miss Pym"]
+}
+
+test "a visit plays each hurdle in turn, at its listed size" {
+  tab = open_tab("/")
+  tab.set_frame_rate(10)
+  tab.set_reduced_motion(each(false, true))
+  for step in ["Town", "Marigold", "Visit Mr Longfellow"] { tab.click(step) }
+  expect becomes_true(
+    9s,
+    () => tab.is_visible("Marigold walks in without ducking. 42 cm to spare."),
+  )
+  expect tab.texts(css(".results .reading")) == ["78 cm passes"]
+  expect tab.attribute(css(".lintel"), "y") == "-125"
+
+  expect becomes_true(
+    9s,
+    () => tab.is_visible("Marigold takes the stairs one at a time. 7 cm to spare."),
+  )
+  expect tab.attribute(css(".riser:first-child"), "height") == "45"
+  expect tab.count(css(".stage .heart")) == 1
+
+  expect becomes_true(
+    9s,
+    () => tab.is_visible("Marigold waits for a pat that never arrives. Out by 16 cm."),
+  )
+  expect tab.texts(css(".dimension")) == ["94 cm"] and tab.count(css(".stage .heart")) == 0
+  expect becomes_true(9s, () => tab.is_visible("Watch again"))
+}
+
+test "a visit that's broken off changes nothing, and the next starts from the beginning" {
+  tab = open_tab("/")
+  tab.set_frame_rate(10)
+  for step in ["Town", "Bolster", "Visit Captain Okafor"] { tab.click(step) }
+  wait(6s)
+  expect not tab.is_visible("Let Bolster stay")
+  tab.press("escape")
+  tab.click("Visit Miss Pym")
+  expect tab.texts(css(".caption")) == ["Stairs…"]
+  tab.click("Skip")
+  tab.click("Watch again")
+  expect tab.texts(css(".caption")) == ["Stairs…"] and tab.count(css(".results .reading")) == 0
+  tab.click("Close")
+  wait(20s)
+  expect tab.count(css(".tile")) == 6 and tab.count(css(".household")) == 3
 }
