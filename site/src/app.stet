@@ -4,6 +4,7 @@ import widgets/toasts
 import ./game
 import ./navigation { Screen }
 import ./rules/calendar { date_of }
+import ./rules/residents { Resident }
 import ./screens/kennel_screen { KennelScreen }
 import ./screens/pairing_screen { PairingScreen }
 import ./screens/town_screen { TownScreen }
@@ -14,6 +15,9 @@ view Page() {
     <header>
       <h1>"Legs That Kept Growing"</h1>
       <p>"Breed odd dogs. Find the household that each one was made for."</p>
+      <span class="score">
+        <Icon name={icons.house}/>"{game.kennel.residents_suited()} of {Resident.all.size} homes"
+      </span>
     </header>
     <div class="bar">
       <tabs.Tabs

@@ -32,7 +32,7 @@ pub data Costume { hat: Hat, extra: Extra, skin: Skin, hue: Int, legs: F64 = 64.
 
 table worn_by(resident: Resident) -> Costume {
   :bargee       => Costume { hat: :cap, extra: :beard, skin: :dark, hue: 215 }
-  :walker       => Costume { hat: :top_hat, extra: :moustache, skin: :pale, hue: 140, legs: 135.0 }
+  :walker       => Costume { hat: :top_hat, extra: :moustache, skin: :pale, hue: 140, legs: 127.0 }
   :cat_owner    => Costume { hat: :bun, extra: :glasses, skin: :pale, hue: 300, legs: 48.0 }
   :baker        => Costume { hat: :toque, extra: :nothing, skin: :brown, hue: 30 }
   :porter       => Costume { hat: :bob, extra: :nothing, skin: :olive, hue: 350 }
@@ -41,7 +41,7 @@ table worn_by(resident: Resident) -> Costume {
   :verger       => Costume { hat: :veil, extra: :nothing, skin: :olive, hue: 245 }
   :plumber      => Costume { hat: :bobble, extra: :nothing, skin: :dark, hue: 200 }
   :light_keeper => Costume { hat: :cap, extra: :moustache, skin: :pale, hue: 48 }
-  :stilt_walker => Costume { hat: :top_hat, extra: :nothing, skin: :olive, hue: 325, legs: 147.0 }
+  :stilt_walker => Costume { hat: :top_hat, extra: :nothing, skin: :olive, hue: 325, legs: 139.0 }
   :mayor        => Costume { hat: :tricorn, extra: :moustache, skin: :brown, hue: 5, legs: 52.0 }
 }
 

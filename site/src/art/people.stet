@@ -3,7 +3,7 @@ import ../rules/households { Who }
 import ./costumes { Costume, costume_of }
 
 const hip_to_shoulder = 40.0
-const arm = 54.0
+const arm = 46.0
 const hand_radius = 4.0
 const deep_bow = 65.0
 
@@ -21,27 +21,45 @@ pub view Face(who: Who) {
 }
 
 pub view Walker(who: Who, hand_height: F64) {
-  <Person costume={Costume { ..costume_of(who), legs: legs_to_reach(hand_height) }} bow={deep_bow}/>
+  live costume = Costume { ..costume_of(who), legs: legs_to_reach(hand_height) }
+  live shoulder_x = -hip_to_shoulder * deep_bow.to_radians().sin()
+
+  <Trunk costume={@costume} bow={deep_bow}/>
+  <Arm costume={@costume} x={@shoulder_x} y={-hand_height - hand_radius - arm} swing={0.0}/>
 }
 
-// `bow` is how many degrees they bend at the hip.
-pub view Person(costume: Costume, bow: F64 = 0.0) {
-  live shoulder_x = -hip_to_shoulder * bow.to_radians().sin()
-  live shoulder_y = -costume.legs - hip_to_shoulder * bow.to_radians().cos()
+// As `cheer` goes from 0 to 1, they throw up their arms.
+pub view Person(costume: Costume, cheer: F64 = 0.0) {
+  for side in [-1, 1] {
+    <Arm
+      costume={costume}
+      x={F64(side * 11)}
+      y={-costume.legs - hip_to_shoulder}
+      swing={F64(-side) * (11.0 + 125.0 * cheer)}
+    />
+  }
+  <Trunk costume={costume} bow={0.0}/>
+}
 
+// All but the arms. `bow` is how many degrees they bend at the hip.
+view Trunk(costume: Costume, bow: F64) {
   <g class="person" fill="hsl({costume.hue} 42% 54%)">
-    for x in [-10, 2] {
+    for x in [-10, 3] {
       <rect class="trousers" x={x} y={-costume.legs} width="8" height={costume.legs - 3.0}/>
-      <path class="shoe" d="M {x + 8} 0 v -5 h -10 q -6 0 -6 5 Z"/>
+      <path class="shoe" d="M {x + 8} 0 v -5 h -8 q -4 0 -4 5 Z"/>
     }
     <g transform="translate(0 {-costume.legs}) rotate({-bow})">
       <path d="M -17 10 l 3 -46 q 2 -12 14 -12 t 14 12 l 3 46 q -17 5 -34 0 Z"/>
+      for y in [-30, -19, -8] { <circle class="coat-button" cx="-3" cy={y} r="1.5"/> }
       <g transform="translate(0 -58) rotate({bow * 0.6})"><Head costume={costume}/></g>
     </g>
-    <g transform="translate({@shoulder_x} {@shoulder_y})">
-      <rect x="-4" y="-2" width="8" height={arm} rx="4"/>
-      <circle class="hand" cy={arm} r={hand_radius} fill={costume.skin.color}/>
-    </g>
+  </g>
+}
+
+view Arm(costume: Costume, x: F64, y: F64, swing: F64) {
+  <g class="person" transform="translate({x} {y}) rotate({swing})">
+    <rect x="-4" y="-2" width="8" height={arm} rx="4" fill="hsl({costume.hue} 42% 50%)"/>
+    <circle cy={arm} r={hand_radius} fill={costume.skin.color}/>
   </g>
 }
 

@@ -1,8 +1,10 @@
 // The places that a visit passes through. They run well past what any camera sees.
 import ../rules/households { Who }
+import ./buildings { Building }
 import ./costumes { costume_of }
 
-pub view Garden() {
+// The house, if it can be seen, is in the distance with its middle at `house_x`.
+pub view Garden(who: Who, house_x: F64?, is_lit: Bool = false) {
   <rect class="sky" x="-900" y="-500" width="1800" height="500"/>
   <path
     class="hills"
@@ -13,6 +15,12 @@ pub view Garden() {
       class="cloud"
       d="M {i * 170 - 130} {-88 - i * i % 3 * 34} a 7 7 0 0 1 6 -10 a 11 11 0 0 1 21 -2 a 7.5 7.5 0 0 1 10 12 Z"
     />
+  }
+  if house_x is some(x) {
+    <g class="house" transform="translate({x} -26) scale(0.62)">
+      <ellipse class={if who is :resident(:bargee) { "pond" } else { "grass" }} rx="64" ry="8"/>
+      <Building who={who} is_lit={is_lit}/>
+    </g>
   }
   <rect class="grass" x="-900" y="-4" width="1800" height="90"/>
 }

@@ -6,7 +6,7 @@ import ./acts { Act }
 import ./costumes { costume_of }
 import ./figure { Figure }
 import ./people { Person }
-import ./pose { Pose, Shape, shape_of }
+import ./pose { Pose, Shape, eased, shape_of }
 import ./props { Frame, Prop }
 import ./sets { Garden, Room }
 import ./skeleton { Skeleton }
@@ -17,6 +17,8 @@ data Camera { middle: F64, width: F64 }
 fn Camera.view_box(self) -> Text {
   "{@middle - @width / 2.0} {-0.44 * @width} {@width} {@width / 2.0}"
 }
+
+fn Camera.far_right(self) -> F64 { @middle + @width / 2.0 - 48.0 }
 
 // Stands just far enough back to see the dog once it has come in, and a prop of this extent.
 fn camera_for(act: Act, shape: Shape, extent: (F64, F64)) -> Camera {
@@ -63,9 +65,9 @@ pub view HurdleScene(dog: Dog, who: Who, hurdle: Hurdle, act: Act, seconds: F64)
     aria-label="{hurdle.fixture.label}, tried by {dog.name}"
   >
     match hurdle.fixture {
-      :gap | :nettles | :hand => <Garden/>
+      :gap | :nettles | :hand => <Garden who={who} house_x={@camera.far_right()}/>
       :cat_flap | :low_door => {
-        <Garden/>
+        <Garden who={who} house_x={none}/>
         <Room who={who} left={4}/>
       }
       else => <Room who={who}/>
@@ -84,6 +86,7 @@ pub view GreetingScene(dog: Dog, who: Who, is_accepted: Bool, act: Act, seconds:
   live shape = shape_of(dog.body())
   live camera = camera_for(act, @shape, (60.0, costume_of(who).legs + 88.0))
   live pose = act.pose_at(seconds)
+  live cheer = if is_accepted { eased((seconds - act.crux) * 2.5) } else { 0.0 }
 
   <svg
     class="stage"
@@ -91,8 +94,8 @@ pub view GreetingScene(dog: Dog, who: Who, is_accepted: Bool, act: Act, seconds:
     role="img"
     aria-label="{dog.name} with {who.title()}"
   >
-    <Garden/>
-    <g transform="translate(26 0)"><Person costume={costume_of(who)}/></g>
+    <Garden who={who} house_x={@camera.far_right()} is_lit={is_accepted}/>
+    <g transform="translate(26 0)"><Person costume={costume_of(who)} cheer={@cheer}/></g>
     <Figure shape={@shape} looks={dog.looks} pose={@pose}/>
     if seconds >= act.crux {
       <Feeling shape={@shape} pose={@pose} is_happy={is_accepted}/>

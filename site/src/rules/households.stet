@@ -38,9 +38,10 @@ pub fn newcomer_for(body: Body, number: Size, arrived: Int, edit rng: Rng) -> Ho
   Household { who: :newcomer(number), hurdles, arrived }
 }
 
-// Nobody would mention a jar or a nettle that's only a few centimetres deep.
+// Nobody would mention a jar or a nettle that's only a few centimetres deep, or knee-deep dust.
 fn is_worth_listing(fixture: Fixture, body: Body) -> Bool {
-  fixture.bound is :at_most or body.measure(fixture.measure) >= 15
+  size = body.measure(fixture.measure)
+  if fixture is :dust { size <= 8 } else { fixture.bound is :at_most or size >= 15 }
 }
 
 // These two sizes have no common factor, so every pairing is used before a name comes round again.

@@ -74,6 +74,12 @@ pub fn Kennel.dog_living_with(self, who: Who) -> DogId? {
   @dogs.find_where(dog => dog.home?.household.who == who)
 }
 
+pub fn Kennel.residents_suited(self) -> Int {
+  Resident.all.count(resident => @dog_living_with(:resident(resident)) is not none)
+}
+
+pub fn Kennel.is_complete(self) -> Bool { @residents_suited() == Resident.all.size }
+
 pub fn Kennel.descent(self, id: DogId) -> Text {
   parents = @dogs[id].parents else return "Founder"
   "{@dogs[parents.first].name} × {@dogs[parents.second].name}"

@@ -37,6 +37,10 @@ pub fn advice(kennel: Kennel) -> Text {
     return "Somebody in town would suit {dog.name}."
   }
 
+  if kennel.is_complete() and boarders.is_empty() {
+    return "All twelve homes have their dogs. Pair two more, just to see."
+  }
+
   if kennel.has_room_for_litter() and boarders.all(dog => dog.is_grown()) {
     return "There’s room for twins. Pair two dogs."
   }

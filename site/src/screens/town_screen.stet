@@ -5,10 +5,18 @@ import ../game
 import ../navigation
 import ../rules/dog { DogId }
 import ./dog_card { tape_note }
+import ./finale { Finale }
 import ./household_card { HouseholdCard }
+import ./street { Street }
 import ./yard { condition }
 
 pub view TownScreen() {
+  <Street/>
+  if not (game.kennel.is_complete() and game.boarders.is_empty()) { <Households/> }
+  if game.kennel.is_complete() { <Finale/> }
+}
+
+view Households() {
   if navigation.dog is some(id) {
     <DogsOnLeads selected={id}/>
   } else {

@@ -18,6 +18,11 @@ pub fn begin(id: DogId, household: Household) {
   @trial = Trial { id, dog: game.dogs[id], household }
 }
 
+// Plays a placed dog's visit again.
+pub fn call_on(id: DogId) {
+  if game.dogs[id].home is some(home) { begin(id, home.household) }
+}
+
 fn end() { @trial = none }
 
 fn move_in(visit: Trial) {
@@ -60,7 +65,7 @@ view Visit(visit: Trial) {
 
   task start { play_from(0) }
 
-  <h2>"{@dog.name} visits {@who.title()}"</h2>
+  <h2>"{@dog.name}{if @dog.is_placed() { ", at home with" } else { " visits" }} {@who.title()}"</h2>
   if @hurdles.get(@scene) is some(hurdle) {
     <HurdleScene key={@scene} dog={@dog} who={@who} hurdle={hurdle} act={@act} seconds={@seconds}/>
   } else {
