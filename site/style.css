@@ -12,6 +12,7 @@
   --good: #2c6e46;
   --bad: #ae3524;
   --secondary: #f0e4cb;
+  --accent: #e5d4b2;
   --muted: #f5ecd9;
   --radius: 10px;
   --font-heading: "Iowan Old Style", "Palatino Linotype", Palatino, Georgia, "Liberation Serif", serif;

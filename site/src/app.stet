@@ -7,6 +7,7 @@ import ./rules/calendar { date_of }
 import ./rules/residents { Resident }
 import ./screens/kennel_screen { KennelScreen }
 import ./screens/pairing_screen { PairingScreen }
+import ./screens/record_screen { RecordScreen }
 import ./screens/town_screen { TownScreen }
 import ./screens/visit { VisitDialog }
 
@@ -39,6 +40,7 @@ view Page() {
         :kennel => <KennelScreen/>
         :pairing => <PairingScreen/>
         :town => <TownScreen/>
+        :record => <RecordScreen/>
       }
     </tabs.Panel>
     <VisitDialog/>

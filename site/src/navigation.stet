@@ -6,6 +6,7 @@ pub table Screen | label: Str {
   kennel         | "Kennel"
   pairing        | "Pairing"
   town           | "Town"
+  record         | "Family record"
 }
 
 pub var screen = Screen.kennel

@@ -1,7 +1,7 @@
 // What the breeder knows of a dog's genes. One that was left to chance could be either parent's,
 // until the dog is measured at an age that tells the two apart.
 import ./dog { Dog, DogId }
-import ./genes { Gene, Part }
+import ./genes { Edge, Gene, Part }
 
 // The two ages that a gene could be, which are the same once it's known.
 pub data Guess { early: Int, late: Int }
@@ -36,3 +36,20 @@ fn Guess.words(self) -> Text {
 }
 
 pub fn Forecast.words(self) -> Text { "from {@start.words()} until {@stop.words()} months" }
+
+// Which parent gave each of a part's two genes. A founder has no parents on record.
+pub fn provenance(dogs: [Dog], id: DogId, part: Part) -> Text? {
+  parents = try dogs[id].parents
+  givers = Edge.all.map(edge => {
+    gene = Gene { part, edge }
+    giver(guess(dogs, id, gene), gene, dogs[parents.first], dogs[parents.second])
+  })
+
+  "{part.label}: start {givers[0]}, stop {givers[1]}"
+}
+
+fn giver(age: Guess, gene: Gene, first: Dog, second: Dog) -> Text {
+  if age.early != age.late { return "not known yet" }
+  if first.genes.age(gene) == second.genes.age(gene) { return "as in both parents" }
+  "from {if age.early == first.genes.age(gene) { first.name } else { second.name }}"
+}

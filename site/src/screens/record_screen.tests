@@ -1,0 +1,32 @@
+import test_tabs { css, open_tab }
+
+with test_tabs
+
+test "a placed dog is still in the family record after a reload" {
+  tab = open_tab("/")
+  for step in ["Next month", "Town", "Bolster", "Visit Captain Okafor", "Skip"] { tab.click(step) }
+  for step in ["Let Bolster stay", "Next month"] { tab.click(step) }
+  tab.reload()
+  tab.click("Family record")
+  expect tab.count(css(".relative")) == 6 and tab.texts(css(".relative.placed")) == ["Bolster"]
+  tab.click("Bolster in the tree")
+  expect tab.texts(css(".lives")) == ["Has lived with Captain Okafor since April, year 1."]
+  expect tab.texts(css(".taped")) == ["16 cm", "84 cm", "25 cm", "12 cm"]
+  expect tab.texts(css(".page text")) == ["birth", "6 months", "12 months"]
+  tab.click("Call round")
+  expect tab.is_visible("Bolster, at home with Captain Okafor")
+}
+
+test "the record says which parent gave each gene, once that's known" {
+  tab = open_tab("/")
+  for _ in 0..3 { tab.click("Next month") }
+  for step in ["Measure", "Family record", "Pip in the tree"] { tab.click(step) }
+  expect tab.count(css(".descent")) == 4 and tab.count(css(".descent.traced")) == 2
+  expect tab.texts(css(".born")) == ["Marigold × Duchess · born March, year 1"]
+  expect tab.texts(css(".provenance li")) == [
+    "Legs: start from Duchess, stop not known yet",
+    "Back: start from Marigold, stop not known yet",
+    "Ears: start from Marigold, stop not known yet",
+    "Muzzle: start from Marigold, stop as in both parents",
+  ]
+}
