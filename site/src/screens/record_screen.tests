@@ -30,3 +30,21 @@ test "the record says which parent gave each gene, once that's known" {
     "Muzzle: start from Marigold, stop as in both parents",
   ]
 }
+
+test "the register lists every dog, and a sorted row opens the right page" {
+  tab = open_tab("/")
+  for step in ["Town", "Bolster", "Visit Captain Okafor", "Skip", "Let Bolster stay"] {
+    tab.click(step)
+  }
+
+  for step in ["Next month", "Family record"] { tab.click(step) }
+  rows = tab.texts(css("tbody :is(th, td)")).chunks(7).map(cells => cells.join(", "))
+  expect rows[1] == "Bolster, Founder, 16, 84, 25, 12, Captain Okafor"
+  expect rows[4] == "Pip, Marigold × Duchess, 4, 20, 5, 3, The kennel"
+
+  tab.click(css("th button", text: "Ears (cm)"))
+  expect tab.texts(css("tbody button"))
+    == ["Pip", "Button", "Marigold", "Spindle", "Bolster", "Duchess"]
+  tab.click("Spindle")
+  expect tab.texts(css(".page h2")) == ["Spindle"]
+}
