@@ -13,3 +13,11 @@ header p { font: italic 1.1rem var(--font-heading); opacity: 0.8 }
 .bar :global([role=tab]:hover) { background: var(--secondary) }
 .bar :global([role=tab][aria-selected=true]) { background: var(--ink); color: var(--sheet) }
 main :global([role=tabpanel]) { display: block; margin: 0; padding: 0 }
+
+footer { display: flex; flex-wrap: wrap; justify-content: center; gap: 0.2rem 0.6rem; margin-top: 1.2rem; font-size: 0.85rem }
+
+@media (width < 700px) {
+  .score, .date { margin: 0 auto 0 0 }
+  .bar :global([role=tablist]) { width: 100%; justify-content: space-between }
+  .bar :global([role=tab]) { font-size: 1rem }
+}

@@ -18,3 +18,49 @@ test "every quick press passes a month, and the kennel is there after a reload" 
   expect tab.texts(css(".date")) == ["December, year 1"]
   expect tab.has_text(css(".bulletin"), "Pip’s legs kept growing.")
 }
+
+test "starting again asks first, and forgets a half-made pairing" {
+  tab = open_tab("/")
+  for _ in 0..12 { tab.click("Next month") }
+  for step in ["Measure", "Refit to last measurement", "Pairing", "Pip"] { tab.click(step) }
+  for step in ["Start a new kennel", "Keep playing"] { tab.click(step) }
+  expect tab.texts(css(".date")) == ["March, year 2"] and tab.is_visible("Spindle × Pip")
+  for step in ["Start a new kennel", "Start again"] { tab.click(step) }
+  expect tab.texts(css(".date")) == ["March, year 1"] and not tab.is_visible("Spindle × Pip")
+}
+
+test "a save in which a gene comes from neither parent is set aside" {
+  tab = open_tab("/")
+  tab.click("Next month")
+  saved = tab.stored(:local, "kennel") else panic("a month has been saved")
+  tab.store(:local, "kennel", saved.replace(`{"start":0,"stop":12}`, `{"start":1,"stop":12}`))
+  tab.reload()
+  expect tab.has_text(css(".alert"), "couldn’t be read")
+  expect tab.texts(css(".date")) == ["March, year 1"]
+}
+
+test "two tabs play the same kennel, and neither undoes the other" {
+  (tab, other) = (open_tab("/"), open_tab("/"))
+  tab.click("Next month")
+  other.click("Hearty")
+  other.click("Next month")
+  tab.click("Measure")
+  expect tab.texts(css(".date")) == ["May, year 1"] and other.texts(css(".taped"))[0] == "17 cm"
+}
+
+test "every screen fits a phone" {
+  tab = open_tab("/")
+  tab.resize(360, 740)
+  for step in ["Kennel", "Pairing", "Family record", "Town", "How to play"] {
+    tab.click(step)
+    expect not tab.overflows_horizontally(css("html"))
+  }
+}
+
+test "nothing breaks under random use" {
+  set_time_limit(5m)
+  tab = open_tab("/")
+  tab.set_frame_rate(4)
+  tab.click(each("Kennel", "Pairing", "Town", "Family record"))
+  tab.run_random_steps(80)
+}

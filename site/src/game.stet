@@ -14,6 +14,7 @@ live store = storage.slot("kennel", Kennel())
 
 pub live kennel = @store.value
 pub live dogs = @kennel.dogs
+pub live is_save_unreadable = @store.is_unreadable
 pub live boarders = @kennel.boarders()
 
 // When a month passes, the dogs are drawn stretching from these shapes to their new ones.
@@ -62,6 +63,8 @@ pub fn place(id: DogId, who: Who) -> Bool {
 
   true
 }
+
+pub fn start_again() { @store.set(Kennel()) }
 
 // The screens offer only what's allowed, so this is seen when another tab has got there first.
 fn explain(refusal: Refusal) { toasts.show(refusal.text, kind: :warning) }

@@ -9,9 +9,16 @@ pub view KennelScreen() {
   <Yard selected={navigation.dog} on.select={navigation.choose(value)}/>
   <div class="bulletin">
     <p role="status">"{news(game.kennel).join(" ")} " <strong>{advice(game.kennel)}</strong></p>
-    <button on.click={for id in copy game.boarders { game.tend(id, :measure) }}>
+    <button
+      disabled={game.boarders.is_empty()}
+      on.click={for id in copy game.boarders { game.tend(id, :measure) }}
+    >
       <Icon name={icons.ruler}/>"Measure everyone"
     </button>
   </div>
-  if navigation.dog is some(id) { <DogCard id={id}/> }
+  if navigation.dog is some(id) {
+    <DogCard id={id}/>
+  } else {
+    <p class="sheet blank">"The yard is very quiet. Every dog has a home."</p>
+  }
 }

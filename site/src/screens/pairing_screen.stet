@@ -16,8 +16,8 @@ import ./prospects { Prospects }
 var couple: List<DogId> = [0, 3]
 var picks = Picks()
 
-// Another tab may have started a new kennel, which has fewer dogs.
-live parents = @couple.filter(id => id < game.dogs.size)
+// After a fresh start, a dog that was chosen may be gone, or be a puppy again.
+live parents = @couple.filter(id => game.dogs.get(id)?.is_grown() == true)
 
 // A third dog takes the place of the one that was chosen first.
 fn toggle(id: DogId) {

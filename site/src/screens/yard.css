@@ -1,5 +1,6 @@
-.yard-frame { overflow-x: auto; border: 2px solid var(--ink); border-radius: 16px }
-.yard { position: relative; display: flex; align-items: end; justify-content: space-evenly; min-width: 860px; aspect-ratio: 4.2 }
+/* On a narrow screen, the yard starts scrolled to the end where the puppies are. */
+.yard-frame { display: flex; flex-direction: row-reverse; overflow-x: auto; border: 2px solid var(--ink); border-radius: 16px }
+.yard { position: relative; display: flex; align-items: end; justify-content: space-evenly; flex: 1 0 860px; aspect-ratio: 4.2 }
 
 .boarder { position: relative; display: grid; grid-template-columns: minmax(0, 1fr); justify-items: center; gap: 0; padding: 0 0 4px; background: none; color: inherit }
 .boarder svg { width: 100%; transition: translate 0.15s }

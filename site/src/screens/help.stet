@@ -1,0 +1,60 @@
+// How to play, with a diagram of the measurements that households go by.
+import widgets/dialog
+import ../art/figure { Figure }
+import ../art/pose { Pose, shape_of }
+import ../rules/body { Body, Measure }
+import ../rules/looks { Looks }
+
+const model = Body { legs: 46, back: 44, ears: 25, muzzle: 15 }
+
+pub view Help(on.close) {
+  <dialog.Dialog class="help" aria-label="How to play" on.close={on.close()}>
+    <header>
+      <h2>"Find a dog for each of the town’s twelve homes"</h2>
+      <button on.click={on.close()}>"Close"</button>
+    </header>
+    <p>
+      <b>"Pair. "</b>
+      "Eight genes say when legs, back, ears and muzzle start and stop growing. Each comes from one parent, and you may pick three."
+    </p>
+    <p>
+      <b>"Feed. "</b>
+      "A month’s meals change only the parts that are growing in that month, so a well-timed diet can stretch one part and spare another."
+    </p>
+    <p>
+      <b>"Measure. "</b>
+      "That brings your figures up to date, and shows what will grow this month. Refit beds and ramps as you go, since an uncomfortable puppy eats lightly."
+    </p>
+    <p>
+      <b>"Visit. "</b>
+      "A household takes a grown dog only if it passes every doorway, step and reach. If nobody suits a dog, wait, and a newcomer will."
+    </p>
+    <div class="diagrams">
+      <Diagram measure={:height} formula="legs + 26" pose={Pose {}}/>
+      <Diagram measure={:length} formula="back + muzzle + 10" pose={Pose {}}/>
+      <Diagram measure={:ear_tips} formula="legs − ears + 22" pose={Pose {}}/>
+      <Diagram measure={:nose_up} formula="legs + muzzle + 26" pose={Pose { nod: -90.0 }}/>
+      <Diagram
+        measure={:nose_down}
+        formula="legs − muzzle − 12"
+        pose={Pose { nod: 90.0, stoop: 1.0 }}
+      />
+    </div>
+  </dialog.Dialog>
+}
+
+view Diagram(measure: Measure, formula: Str, pose: Pose) {
+  live cm = model.measure(measure)
+
+  <figure>
+    <svg viewBox="-58 -92 100 102" aria-hidden="true">
+      <Figure shape={shape_of(model)} looks={Looks { coat: :cream, marking: :plain }} pose={pose}/>
+      if measure is :length {
+        <path d="M {-model.back} -50 V 6 h {@cm} V -60"/>
+      } else {
+        <path d="M 0 {-@cm} H 34 V 0 H 6"/>
+      }
+    </svg>
+    <figcaption><b>{measure.label}</b> <br/> {formula}</figcaption>
+  </figure>
+}
