@@ -11,6 +11,7 @@
   --rule: #e3d5ba;
   --good: #2c6e46;
   --bad: #ae3524;
+  --background: #fffcf4;
   --secondary: #f0e4cb;
   --accent: #e5d4b2;
   --muted: #f5ecd9;

@@ -1,6 +1,6 @@
 main { max-width: 1240px; margin: 0 auto; padding: 1rem clamp(0.75rem, 2vw, 1.5rem) 2rem }
 
-header { display: flex; flex-wrap: wrap; align-items: baseline; gap: 0 1.2rem }
+header { display: flex; flex-wrap: wrap; align-items: center; gap: 0 1.2rem }
 h1 { font-size: clamp(1.7rem, 4vw, 2.3rem) }
 header p { font: italic 1.1rem var(--font-heading); opacity: 0.8 }
 .score { display: flex; align-items: center; align-self: center; gap: 0.4rem; margin-left: auto; font-weight: 600 }

@@ -33,7 +33,7 @@ view Page() {
   var is_helping = false
 
   <main>
-    <header>
+    <header id="top">
       <h1>"Legs That Kept Growing"</h1>
       <p>"Breed odd dogs. Find the household that each one was made for."</p>
       <span class="score">

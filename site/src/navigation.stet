@@ -15,5 +15,9 @@ var chosen: DogId? = none
 // Until a dog is chosen, and after it has gone, this is one of the youngest.
 pub live dog = game.boarders.min_by(id => (@chosen != id, -game.dogs[id].born))
 
-pub fn go_to(next: Screen) { @screen = next }
+pub fn go_to(next: Screen) {
+  @screen = next
+  Window.scroll_into_view("top")
+}
+
 pub fn choose(id: DogId) { @chosen = id }

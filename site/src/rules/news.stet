@@ -8,10 +8,20 @@ import ./pairing { litter_size }
 const remarkable_age = 8
 
 pub fn news(kennel: Kennel) -> List<Text> {
-  arrivals = kennel.waiting.filter(household => household.arrived == kennel.month)
-  births(kennel)
-    + kennel.dogs.filter_map(dog => growth_news(dog, kennel.month - dog.born))
-    + arrivals.map(household => "{household.who.title()} is looking for a dog.")
+  growth = kennel.dogs.filter_map(dog => growth_news(dog, kennel.month - dog.born))
+  births(kennel) + growth + arrivals(kennel)
+}
+
+fn arrivals(kennel: Kennel) -> List<Text> {
+  new = kennel.waiting.filter(household => household.arrived == kennel.month)
+  if new.is_empty() { return [] }
+  names = listing(new.map(household => household.who.title()))
+  ["{names} {if new.size == 1 { "is" } else { "are" }} looking for a dog."]
+}
+
+fn listing(items: [Text]) -> Text {
+  last = items.size - 1
+  if last < 1 { items.join("") } else { "{items[..last].join(", ")} and {items[last]}" }
 }
 
 fn births(kennel: Kennel) -> List<Text> {
@@ -24,7 +34,7 @@ fn growth_news(dog: Dog, age: Int) -> Text? {
   if age == dog.genes.grown_at() { return "{dog.name} has stopped growing." }
   if age < remarkable_age or dog.is_grown() { return none }
   parts = Part.all.filter(part => dog.genes.schedule(part).grows_at(age - 1))
-  "{dog.name}’s {parts.map(part => Text(part.name)).join(" and ")} kept growing."
+  "{dog.name}’s {listing(parts.map(part => Text(part.name)))} kept growing."
 }
 
 pub fn advice(kennel: Kennel) -> Text {
@@ -52,11 +62,13 @@ fn has_a_match(kennel: Kennel, dog: Dog) -> Bool {
   dog.is_grown() and kennel.waiting.any(household => household.accepts(dog.body()))
 }
 
+expect listing(["legs", "back", "ears"]) == "legs, back and ears"
+
 test "the news follows the first year" {
   var kennel = Kennel()
   expect advice(kennel) == "Press Next month, and see what happens."
   kennel.pass_month(0)
-  expect news(kennel) == ["Benny Crumb is looking for a dog.", "Mrs Tibbs is looking for a dog."]
+  expect news(kennel) == ["Benny Crumb and Mrs Tibbs are looking for a dog."]
   expect advice(kennel) == "Somebody in town would suit Marigold."
   for _ in 1..9 { kennel.pass_month(0) }
   expect news(kennel) == ["Pip’s legs kept growing.", "Button’s ears kept growing."]

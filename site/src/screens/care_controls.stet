@@ -73,7 +73,7 @@ fn meal_note(dog: Dog) -> Text {
     (false, false) => "{dog.name} is uncomfortable, and only eats a light meal whatever you serve."
     (false, true) => {
       gains = Part.all.map(part => "{part.name} +{monthly_gain(part, dog.care.diet)}")
-      "A month’s growth: {gains.join(", ")} cm."
+      "In each month that they grow: {gains.join(", ")} cm."
     }
   }
 }

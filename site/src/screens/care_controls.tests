@@ -5,7 +5,7 @@ with test_tabs
 test "each month's growth goes by that month's meals" {
   tab = open_tab("/")
   tab.click("Hearty")
-  expect tab.is_visible("A month’s growth: legs +7, back +10, ears +5, muzzle +4 cm.")
+  expect tab.is_visible("In each month that they grow: legs +7, back +10, ears +5, muzzle +4 cm.")
   tab.click("Next month")
   tab.click("Light")
   tab.click("Next month")

@@ -5,7 +5,7 @@
 
 .months { display: grid; grid-template-columns: repeat(12, 1fr); gap: 2px; height: var(--bar-height, 1.25rem) }
 .months span, .legend i { border-radius: 3px }
-.initials { grid-column: 2; font-size: 0.75rem; line-height: 1.25rem; text-align: center }
+.initials { height: auto; grid-column: 2; font-size: 0.75rem; line-height: 1.25rem; text-align: center }
 .initials .now { background: var(--ink); color: var(--sheet) }
 
 .bar-legs { --part: #dd7a3c }
