@@ -133,6 +133,11 @@ pub fn Kennel.why_not_pair(self, first: DogId, second: DogId) -> Refusal? {
 
 // The puppies go at the end of the record.
 pub fn Kennel.pair(edit self, first: DogId, second: DogId, picks: Picks, seed: Int) {
+  claim if fails { identical(self, old self) } else { @dogs.size == old @dogs.size + 2 }
+  claim every id in old @dogs.size..@dogs.size {
+    @dogs[id].parents is some(parents) and parents.first == first and parents.second == second
+  }
+
   if @why_not_pair(first, second) is some(refusal) { fail refusal }
   if picks.size > most_picks { fail Refusal.too_many_picks }
 
@@ -146,6 +151,14 @@ pub fn Kennel.pair(edit self, first: DogId, second: DogId, picks: Picks, seed: I
 }
 
 pub fn Kennel.place(edit self, id: DogId, who: Who) {
+  // A dog that's ready and passes everything is never turned down.
+  claim succeeds
+    == ((old @dogs).get(id) is some(dog)
+      and not dog.is_placed()
+      and dog.is_grown()
+      and dog.is_comfortable()
+      and (old @waiting).first_where(other => other.who == who) is some(household)
+      and household.accepts(dog.body()))
   claim if fails {
     identical(self, old self)
   } else {
