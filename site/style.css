@@ -11,12 +11,18 @@
   --rule: #e3d5ba;
   --good: #2c6e46;
   --bad: #ae3524;
-  --background: #fffcf4;
-  --secondary: #f0e4cb;
-  --accent: #e5d4b2;
-  --muted: #f5ecd9;
   --radius: 10px;
   --font-heading: "Iowan Old Style", "Palatino Linotype", Palatino, Georgia, "Liberation Serif", serif;
+}
+
+/* These warm up the look's greys. They have no dark versions, since the page is always light. */
+body {
+  --background: var(--sheet);
+  --muted: #f5ecd9;
+  --secondary: #f0e4cb;
+  --accent: #e5d4b2;
+  --muted-foreground: #5f5148;
+  --input: #7d6f60;
 }
 
 html, body { background: var(--paper); color: var(--ink) }
