@@ -63,7 +63,7 @@ fn Skeleton.leg(self, x: F64, ground: F64, outward: F64, beat: F64) -> Leg {
 // The ear hangs straight down, and whatever is too long for that trails back along the ground.
 pub fn Skeleton.ear(self) -> Text {
   (head_x, head_y) = @head()
-  (x, y) = (head_x - 4.0, head_y - F64(ear_rise - head_rise))
+  (x, y) = (head_x - 4.0 - 4.0 * @pose.stoop, head_y - F64(ear_rise - head_rise))
   drop = min(@shape.ears, max(4.0, -y - @pose.front))
   trail = @shape.ears - drop
   half = min(2.2 + @shape.ears * 0.07, 5.0)

@@ -41,6 +41,13 @@ test "a visit goes by the actual dog, whatever the old figures say" {
   tab.click("Visit Mr Longfellow")
   tab.click("Skip")
   expect tab.texts(css(".results .reading")) == ["102 cm passes", "76 cm passes", "102 cm passes"]
+  expect tab.is_visible("Let Pip stay")
+
+  // The household's button stands out only once the figures show the match.
+  tab.click("Close")
+  expect not tab.texts(css(".household .primary")).has("Visit Mr Longfellow")
+  tab.click("Measure")
+  expect tab.texts(css(".household .primary")).has("Visit Mr Longfellow")
 }
 
 test "a dog isn't placed twice from two tabs" {
