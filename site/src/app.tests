@@ -1,4 +1,5 @@
 import test_tabs { css, open_tab }
+import ./rules/saves { save_with }
 
 with test_tabs
 
@@ -37,6 +38,15 @@ test "a save in which a gene comes from neither parent is set aside" {
   tab.reload()
   expect tab.has_text(css(".alert"), "couldn’t be read")
   expect tab.texts(css(".date")) == ["March, year 1"]
+}
+
+test "a save with no dogs is set aside, and the family record still opens" {
+  tab = open_tab("/")
+  tab.store(:local, "kennel", save_with("dogs", "[]"))
+  tab.reload()
+  tab.click("Family record")
+  expect tab.has_text(css(".alert"), "couldn’t be read")
+  expect tab.count(css(".relative")) == 6 and tab.texts(css(".page h2")) == ["Button"]
 }
 
 test "two tabs play the same kennel, and neither undoes the other" {

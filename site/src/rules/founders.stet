@@ -3,6 +3,8 @@ import ./dog { Dog, Parents }
 import ./genes { Gene, Genes, inherit, last_stop }
 import ./looks { Looks }
 
+pub const founder_count = 4
+
 // For each part, one founder starts it at birth and another keeps it growing for the whole year.
 // None does both, so the oddest dogs all have to be bred.
 const marigold = Genes((4, 12), (2, 5), (3, 5), (0, 5))

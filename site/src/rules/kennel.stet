@@ -2,7 +2,7 @@
 import json { Json }
 import random { Rng }
 import ./dog { Chore, Dog, DogId, Parents }
-import ./founders { first_dogs }
+import ./founders { first_dogs, founder_count }
 import ./genes { inherit }
 import ./households { Household, Who, home_of, newcomer_for }
 import ./looks { fresh_name, looks_from }
@@ -20,6 +20,9 @@ pub type Kennel {
   pub readonly waiting: List<Household>,
   newcomers_so_far: Size,
 }
+  // The record begins with the four founders, and every dog after them has parents.
+  claim @dogs.size >= founder_count
+  claim every id in 0..@dogs.size { (@dogs[id].parents is none) == (id < founder_count) }
   // Each growth gene comes from one of the two parents.
   claim every id in 0..@dogs.size {
     if @dogs[id].parents is some(parents) {

@@ -30,3 +30,8 @@ test "a save in which a dog doesn't fit its home is set aside" {
   expect is_read("dogs.0.home.household.hurdles.0.cm", "78")
   expect not is_read("dogs.0.home.household.hurdles.0.cm", "77")
 }
+
+test "a save with no dogs, or with a bred dog that has no parents, is set aside" {
+  expect not is_read("dogs", "[]")
+  expect not is_read("dogs.4.parents", "null")
+}
