@@ -49,6 +49,17 @@ test "a save with no dogs is set aside, and the family record still opens" {
   expect tab.count(css(".relative")) == 6 and tab.texts(css(".page h2")) == ["Button"]
 }
 
+test "a save in which Captain Okafor's home lists no hurdles is set aside" {
+  tab = open_tab("/")
+  tab.store(:local, "kennel", save_with("dogs.1.name", `"Rex"`))
+  tab.reload()
+  expect tab.count(css(".alert")) == 0 and tab.texts(css(".score")) == ["1 of 12 homes"]
+  tab.store(:local, "kennel", save_with("dogs.1.home.household.hurdles", "[]"))
+  tab.reload()
+  expect tab.has_text(css(".alert"), "couldn’t be read")
+  expect tab.texts(css(".score")) == ["0 of 12 homes"]
+}
+
 test "two tabs play the same kennel, and neither undoes the other" {
   (tab, other) = (open_tab("/"), open_tab("/"))
   tab.click("Next month")

@@ -8,7 +8,20 @@ import ./residents { Resident, hurdles_of, request_of }
 // Newcomers are numbered as they arrive.
 pub type Who = resident(Resident) | newcomer(Size)
 
-pub data Household { who: Who, hurdles: List<Hurdle>, arrived: Int }
+pub type Household {
+  pub readonly who: Who,
+  pub readonly hurdles: List<Hurdle>,
+  pub readonly arrived: Int,
+}
+  // A resident lists just what their row of the table does.
+  claim if @who is :resident(resident) { @hurdles == hurdles_of(resident) }
+  // A newcomer lists a doorway, a step and a reach.
+  claim if @who is :newcomer(_) {
+    @hurdles is [doorway, step, reach]
+      and doorway.fixture.kind is :doorway
+      and step.fixture.kind is :step
+      and reach.fixture.kind is :reach
+  }
 
 pub Who is Json
 pub Household is Json
@@ -25,7 +38,7 @@ pub fn home_of(resident: Resident, arrived: Int) -> Household {
 
 // A home with a doorway, a step and a reach, which are all a close fit for this body.
 pub fn newcomer_for(body: Body, number: Size, arrived: Int, edit rng: Rng) -> Household {
-  claim result.accepts(body)
+  claim result.who == :newcomer(number) and result.accepts(body)
 
   var hurdles = List<Hurdle>()
   for kind in Kind.all {

@@ -35,3 +35,15 @@ test "a save with no dogs, or with a bred dog that has no parents, is set aside"
   expect not is_read("dogs", "[]")
   expect not is_read("dogs.4.parents", "null")
 }
+
+test "a save in which a resident's list isn't their own is set aside" {
+  list = each("dogs.1.home.household.hurdles", "waiting.0.hurdles")
+  expect not is_read(list, "[]")
+  expect not is_read("{list}.1.cm", "47")
+}
+
+test "a save in which a newcomer lacks a doorway, a step or a reach is set aside" {
+  expect not is_read("dogs.0.home.household.hurdles", "[]")
+  expect is_read("waiting.4.hurdles.0.fixture", `"cat_flap"`)
+  expect not is_read("waiting.4.hurdles.0.fixture", `"stairs"`)
+}
