@@ -3,7 +3,7 @@ import json { Json }
 import ./body { Body, newborn }
 import ./care { Care, care_for }
 import ./genes { Gene, Genes }
-import ./households { Household }
+import ./households { Household, Who }
 import ./looks { Looks }
 
 // A dog's id is its place in the family record.
@@ -66,6 +66,12 @@ pub fn Dog.is_grown(self) -> Bool { @months_grown() >= @genes.grown_at() }
 pub fn Dog.is_measured(self) -> Bool { @measured_at == @months_grown() }
 pub fn Dog.is_comfortable(self) -> Bool { @care.suits(@body()) }
 pub fn Dog.is_placed(self) -> Bool { @home is not none }
+
+pub fn Dog.lives_with(self, who: Who) -> Bool {
+  claim result == (@home is some(home) and home.household.who == who)
+
+  @home?.household.who == who
+}
 
 pub fn Dog.grow(edit self) {
   if @is_grown() { return }

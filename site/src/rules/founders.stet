@@ -31,7 +31,7 @@ pub fn first_dogs() -> List<Dog> {
 }
 
 fn founder(name: Str, genes: Genes, looks: Looks) -> Dog {
-  claim result.parents is none and result.genes == genes
+  claim result.parents is none and result.genes == genes and not result.is_placed()
 
   var dog = Dog(name, none, genes, looks, -24)
   for _ in 0..last_stop {

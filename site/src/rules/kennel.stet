@@ -31,6 +31,34 @@ pub type Kennel {
         and @dogs[id].genes.come_from(@dogs[parents.first].genes, @dogs[parents.second].genes)
     }
   }
+  // No household has two dogs.
+  // allow(slow-guard): A game has some 40 dogs, and a save with 500 opens no slower for this.
+  claim every later in 0..@dogs.size {
+    if @dogs[later].home is some(home) {
+      every earlier in 0..later { not @dogs[earlier].lives_with(home.household.who) }
+    }
+  }
+  // A household that has its dog isn't waiting.
+  // allow(slow-guard): Only a dozen or so households wait at once.
+  claim every household in @waiting {
+    every dog in @dogs { not dog.lives_with(household.who) }
+  }
+  // Nobody waits twice over.
+  // allow(slow-guard): Only a dozen or so households wait at once.
+  claim every later in 0..@waiting.size {
+    every earlier in 0..later { @waiting[earlier].who != @waiting[later].who }
+  }
+  // The next newcomer's number is free.
+  claim every household in @waiting { is_counted(household.who, @newcomers_so_far) }
+  claim every dog in @dogs {
+    if dog.home is some(home) { is_counted(home.household.who, @newcomers_so_far) }
+  }
+  // A resident goes on waiting until they have a dog.
+  claim every method {
+    every household in old @waiting {
+      if household.who is :resident(_) { @has_met(household.who) }
+    }
+  }
   // Whatever is done, no dog leaves the record, no bone shrinks, and a placed dog stays as it is.
   claim every method {
     @dogs.size >= old @dogs.size
@@ -38,6 +66,10 @@ pub type Kennel {
   }
 
 pub Kennel is Json
+
+spec fn is_counted(who: Who, newcomers: Size) -> Bool {
+  if who is :newcomer(number) { number < newcomers } else { true }
+}
 
 spec fn carries_on(was: Dog, now: Dog) -> Bool {
   now.genes == was.genes
@@ -74,7 +106,7 @@ pub fn Kennel.boarders(self) -> List<DogId> {
 pub fn Kennel.has_room_for_litter(self) -> Bool { @boarders().size + litter_size <= bed_count }
 
 pub fn Kennel.dog_living_with(self, who: Who) -> DogId? {
-  @dogs.find_where(dog => dog.home?.household.who == who)
+  @dogs.find_where(dog => dog.lives_with(who))
 }
 
 pub fn Kennel.residents_suited(self) -> Int {
@@ -168,6 +200,12 @@ pub fn Kennel.place(edit self, id: DogId, who: Who) {
     @dogs[id].home is some(home)
       and home.household.who == who
       and (old @waiting).has(home.household)
+  }
+
+  // That household stops waiting, and no other does.
+  claim if succeeds {
+    @waiting.size == old @waiting.size - 1
+      and every household in old @waiting { @waiting.has(household) == (household.who != who) }
   }
 
   if id >= @dogs.size or @dogs[id].is_placed() { fail Refusal.not_here }

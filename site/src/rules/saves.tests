@@ -1,5 +1,8 @@
 // Which saves are read, and which are set aside. Each damaged one is a real save with one change.
 import json
+import random
+import ./dog { Home }
+import ./households { home_of, newcomer_for }
 import ./kennel { Kennel }
 
 // The game's first version wrote this, in its fourteenth month. Marigold (0) lives with a newcomer
@@ -7,11 +10,13 @@ import ./kennel { Kennel }
 const real_save: [u8] = embed "first_version_save.json"
 
 // A path such as "dogs.1.name" says where the JSON value goes.
-pub fn save_with(path: Str, value: Str) -> Text {
-  var save = json.parse(real_save).tree()
-  if not save.put_at(path.split('.').list(), json.parse(value).tree()) { panic("no such path") }
-  save.json()
+fn changed(save: [u8], path: Str, value: Str) -> Text {
+  var tree = json.parse(save).tree()
+  if not tree.put_at(path.split('.').list(), json.parse(value).tree()) { panic("no such path") }
+  tree.json()
 }
+
+pub fn save_with(path: Str, value: Str) -> Text { changed(real_save, path, value) }
 
 fn is_read(path: Str, value: Str) -> Bool {
   json.try_decode<Kennel>(save_with(path, value)) is not none
@@ -46,4 +51,29 @@ test "a save in which a newcomer lacks a doorway, a step or a reach is set aside
   expect not is_read("dogs.0.home.household.hurdles", "[]")
   expect is_read("waiting.4.hurdles.0.fixture", `"cat_flap"`)
   expect not is_read("waiting.4.hurdles.0.fixture", `"stairs"`)
+}
+
+test "a save in which a household waits twice, or waits with a dog at home, is set aside" {
+  expect is_read("waiting.0", json.encode(home_of(:mayor, 0)))
+  expect not is_read("waiting.0", json.encode(home_of(:baker, 0)))
+  expect not is_read("waiting.0", json.encode(home_of(:bargee, 0)))
+  expect not is_read("waiting.4.who.newcomer", "0")
+}
+
+// A newcomer's home that Duchess (2) fits.
+fn home_for_duchess(number: Size) -> Text {
+  var rng = random.new(0)
+  body = Kennel().dogs[2].body()
+  json.encode(Home { household: newcomer_for(body, number, 1, edit rng), since: 1 })
+}
+
+test "a save in which a household has two dogs is set aside" {
+  number = each(0, 1)
+  save = changed(save_with("waiting", "[]"), "dogs.2.home", home_for_duchess(number))
+  expect (json.try_decode<Kennel>(save) is none) == (number == 0)
+}
+
+test "a save that would give two newcomers one number is set aside" {
+  expect not is_read("newcomers_so_far", "2")
+  expect not is_read("dogs.0.home.household.who.newcomer", "3")
 }

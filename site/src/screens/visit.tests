@@ -1,4 +1,5 @@
 import test_tabs { becomes_true, css, open_tab, wait }
+import ../rules/saves { save_with }
 
 with test_tabs
 
@@ -61,6 +62,19 @@ test "a dog isn't placed twice from two tabs" {
   other.click("Let Bolster stay")
   expect other.is_visible("That dog isn’t in the kennel.")
   expect other.texts(css(".household h3")) == ["Mr Longfellow", "Miss Pym"]
+}
+
+test "a household that's offered a dog from each of two tabs takes only the first" {
+  (tab, other) = (open_tab("/"), open_tab("/"))
+  roomy = `[{"fixture":"lift","cm":200},{"fixture":"gap","cm":20},{"fixture":"bowl","cm":90}]`
+  tab.store(:local, "kennel", save_with("waiting.4.hurdles", roomy))
+  for step in ["Town", "Duchess", "Visit Mr Adeyemi", "Skip"] { tab.click(step) }
+  for step in ["Town", "Spindle", "Visit Mr Adeyemi", "Skip"] { other.click(step) }
+
+  tab.click("Let Duchess stay")
+  other.click("Let Spindle stay")
+  expect other.is_visible("That household isn’t looking for a dog any more.")
+  expect other.texts(css(".tile b")) == ["Spindle", "Pip", "Button", "Trestle", "Mop"]
 }
 
 test "a visit plays each hurdle in turn, at its listed size" {
