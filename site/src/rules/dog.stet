@@ -81,6 +81,19 @@ pub fn Dog.grow(edit self) {
 
 pub type Chore = measure | refit | set_care(Care) | rename(Text)
 
+// A chore does its one job, and leaves the dog's body and its home alone.
+pub spec fn is_tended(was: Dog, now: Dog, chore: Chore) -> Bool {
+  now.history == was.history
+    and now.home == was.home
+    and now.name == (if chore is :rename(name) { name } else { was.name })
+    and (if chore is :measure { now.is_measured() } else { now.measured_at == was.measured_at })
+    and match chore {
+      :refit => now.care.suits(was.taped()) and now.care.diet == was.care.diet
+      :set_care(wanted) => now.care == wanted
+      :measure | :rename(_) => now.care == was.care
+    }
+}
+
 pub fn Dog.tend(edit self, chore: Chore) {
   // However odd a dog is, measuring it and refitting makes it comfortable.
   claim if chore is :refit and @is_measured() { @is_comfortable() }
@@ -91,6 +104,15 @@ pub fn Dog.tend(edit self, chore: Chore) {
     :set_care(wanted) => @care = wanted
     :rename(name) => @name = name
   }
+}
+
+// Moving in is dated and brings the dog's figures up to date, but doesn't alter the dog.
+pub spec fn is_moved_in(was: Dog, now: Dog, month: Int) -> Bool {
+  now.home?.since == month
+    and now.is_measured()
+    and now.history == was.history
+    and now.name == was.name
+    and now.care == was.care
 }
 
 // Returns false, and leaves the dog as it was, if it can't go to this household.

@@ -1,7 +1,7 @@
 // The whole game: every dog there has been, the households that are waiting, and the date.
 import json { Json }
 import random { Rng }
-import ./dog { Chore, Dog, DogId, Parents }
+import ./dog { Chore, Dog, DogId, Parents, is_moved_in, is_tended }
 import ./founders { first_dogs, founder_count }
 import ./genes { inherit }
 import ./households { Household, Who, home_of, newcomer_for }
@@ -59,7 +59,8 @@ pub type Kennel {
       if household.who is :resident(_) { @has_met(household.who) }
     }
   }
-  // Whatever is done, no dog leaves the record, no bone shrinks, and a placed dog stays as it is.
+  // Whatever is done, no dog leaves the record or has its past rewritten, no bone shrinks, and a
+  // placed dog stays as it is.
   claim every method {
     @dogs.size >= old @dogs.size
       and every id in 0..old @dogs.size { carries_on(old @dogs[id], @dogs[id]) }
@@ -74,8 +75,16 @@ spec fn is_counted(who: Who, newcomers: Size) -> Bool {
 spec fn carries_on(was: Dog, now: Dog) -> Bool {
   now.genes == was.genes
     and now.parents == was.parents
+    and now.looks == was.looks
+    and now.born == was.born
+    and now.history.size >= was.history.size
+    and (every age in 0..was.history.size { now.history[age] == was.history[age] })
     and now.body().is_no_smaller_than(was.body())
     and (was.home is none or now == was)
+}
+
+spec fn differ_only_at(id: DogId, was: [Dog], now: [Dog]) -> Bool {
+  now.size == was.size and every other in 0..was.size { other == id or now[other] == was[other] }
 }
 
 pub table Refusal | text: Str {
@@ -121,6 +130,12 @@ pub fn Kennel.descent(self, id: DogId) -> Text {
 }
 
 pub fn Kennel.tend(edit self, id: DogId, chore: Chore) {
+  claim succeeds == ((old @dogs).get(id) is some(dog) and not dog.is_placed())
+  claim if fails { identical(self, old self) } else { is_tended(old @dogs[id], @dogs[id], chore) }
+
+  // No other dog changes, and nor does the town or the date.
+  claim differ_only_at(id, old @dogs, @dogs) and @waiting == old @waiting and @month == old @month
+
   if id >= @dogs.size or @dogs[id].is_placed() { fail Refusal.not_here }
   @dogs[id].tend(chore)
 }
@@ -201,6 +216,10 @@ pub fn Kennel.place(edit self, id: DogId, who: Who) {
       and home.household.who == who
       and (old @waiting).has(home.household)
   }
+
+  // The dog goes as it is, and no other dog changes.
+  claim if succeeds { is_moved_in(old @dogs[id], @dogs[id], @month) }
+  claim differ_only_at(id, old @dogs, @dogs) and @month == old @month
 
   // That household stops waiting, and no other does.
   claim if succeeds {
