@@ -54,6 +54,14 @@ pub fn Body.is_no_smaller_than(self, earlier: Body) -> Bool {
     and @muzzle >= earlier.muzzle
 }
 
+// Each part that's due to grow at this age gains what the meal gives it, and the rest gain nothing.
+pub spec fn is_one_month(from: Body, to: Body, genes: Genes, age: Int, meal: Diet) -> Bool {
+  every part in Part.all {
+    to.bone(part) - from.bone(part)
+      == if genes.schedule(part).grows_at(age) { monthly_gain(part, meal) } else { 0 }
+  }
+}
+
 // The body after the month that begins at this age.
 pub fn Body.a_month_on(self, genes: Genes, age: Int, diet: Diet) -> Body {
   claim result.is_no_smaller_than(self)
@@ -61,6 +69,8 @@ pub fn Body.a_month_on(self, genes: Genes, age: Int, diet: Diet) -> Body {
     (result.bone(part) > @bone(part))
       == (genes.schedule(part).start <= age < genes.schedule(part).stop)
   }
+
+  claim is_one_month(self, result, genes, age, diet)
 
   body_of(part => {
     gain = if genes.schedule(part).grows_at(age) { monthly_gain(part, diet) } else { 0 }

@@ -28,6 +28,11 @@ pub fn Care.bed_fit(self, body: Body) -> Fit { fit(@bed, body.back, bed_slack) }
 pub fn Care.ramp_fit(self, body: Body) -> Fit { fit(@ramp, shortest_ramp(body), ramp_slack) }
 
 pub fn Care.suits(self, body: Body) -> Bool {
+  // This says again what comfort takes, since the claims about meals, pairing and placing rest on
+  // it.
+  spec slope = max(0, body.back - body.legs) / 2
+  claim result == (body.back <= @bed <= body.back + 40 and slope + 30 <= @ramp <= slope + 60)
+
   @bed_fit(body) is :just_right and @ramp_fit(body) is :just_right
 }
 

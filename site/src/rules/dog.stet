@@ -1,8 +1,8 @@
 // One dog's life, from its birth to its home.
 import json { Json }
-import ./body { Body, newborn }
+import ./body { Body, Diet, is_one_month, newborn }
 import ./care { Care, care_for }
-import ./genes { Gene, Genes }
+import ./genes { Gene, Genes, Part }
 import ./households { Household, Who }
 import ./looks { Looks }
 
@@ -31,6 +31,13 @@ pub type Dog {
   // allow(slow-guard): A history has at most thirteen entries.
   claim every later in 0..@history.size {
     every earlier in 0..later { @history[later].is_no_smaller_than(@history[earlier]) }
+  }
+  // The history runs from birth, and each month in it follows from the genes and one of the meals.
+  claim @history[0] == newborn and @history.size <= @genes.grown_at() + 1
+  claim every age in 0..@history.size - 1 {
+    any meal in Diet.all {
+      is_one_month(@history[age], @history[age + 1], @genes, age, meal)
+    }
   }
   // A dog that has a home has stopped growing, and its actual body passes all that the home lists.
   claim if @home is some(home) {
@@ -62,7 +69,12 @@ pub fn Dog.body(self) -> Body { @history[@months_grown()] }
 // The body as the breeder knows it, which a growing puppy soon leaves behind.
 pub fn Dog.taped(self) -> Body { @history[@measured_at] }
 
-pub fn Dog.is_grown(self) -> Bool { @months_grown() >= @genes.grown_at() }
+pub fn Dog.is_grown(self) -> Bool {
+  claim result == every part: Part { @history.size > @genes.schedule(part).stop }
+
+  @months_grown() >= @genes.grown_at()
+}
+
 pub fn Dog.is_measured(self) -> Bool { @measured_at == @months_grown() }
 pub fn Dog.is_comfortable(self) -> Bool { @care.suits(@body()) }
 pub fn Dog.is_placed(self) -> Bool { @home is not none }
@@ -73,7 +85,23 @@ pub fn Dog.lives_with(self, who: Who) -> Bool {
   @home?.household.who == who
 }
 
+// A puppy gains exactly one month, at its own age and on the meal that it really eats. Nothing else
+// about it changes, and a grown dog doesn't change at all.
+pub spec fn is_a_month_older(was: Dog, now: Dog) -> Bool {
+  if was.is_grown() { return now == was }
+  age = was.history.size - 1
+  meal = if was.is_comfortable() { was.care.diet } else { :light }
+  now.history == was.history + [now.body()]
+    and is_one_month(was.history[age], now.body(), was.genes, age, meal)
+    and now.measured_at == was.measured_at
+    and now.name == was.name
+    and now.care == was.care
+    and now.home == was.home
+}
+
 pub fn Dog.grow(edit self) {
+  claim is_a_month_older(old self, self)
+
   if @is_grown() { return }
   now = @body()
   @history.push(now.a_month_on(@genes, @months_grown(), @care.eaten_by(now)))

@@ -32,9 +32,12 @@ pub fn first_dogs() -> List<Dog> {
 
 fn founder(name: Str, genes: Genes, looks: Looks) -> Dog {
   claim result.parents is none and result.genes == genes and not result.is_placed()
+  claim result.is_grown() and result.born <= -last_stop
 
   var dog = Dog(name, none, genes, looks, -24)
-  for _ in 0..last_stop {
+  for age in 0..last_stop {
+    invariant dog.is_grown() or dog.months_grown() == age
+
     dog.grow()
     dog.tend(:measure)
     dog.tend(:refit)

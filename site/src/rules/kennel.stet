@@ -1,7 +1,7 @@
 // The whole game: every dog there has been, the households that are waiting, and the date.
 import json { Json }
 import random { Rng }
-import ./dog { Chore, Dog, DogId, Parents, is_moved_in, is_tended }
+import ./dog { Chore, Dog, DogId, Parents, is_a_month_older, is_moved_in, is_tended }
 import ./founders { first_dogs, founder_count }
 import ./genes { inherit }
 import ./households { Household, Who, home_of, newcomer_for }
@@ -30,6 +30,10 @@ pub type Kennel {
         and parents.second < id
         and @dogs[id].genes.come_from(@dogs[parents.first].genes, @dogs[parents.second].genes)
     }
+  }
+  // Every dog has grown for each month since it was born, until its last part stopped.
+  claim every dog in @dogs {
+    dog.months_grown() == min(@month - dog.born, dog.genes.grown_at())
   }
   // No household has two dogs.
   // allow(slow-guard): A game has some 40 dogs, and a save with 500 opens no slower for this.
@@ -141,6 +145,9 @@ pub fn Kennel.tend(edit self, id: DogId, chore: Chore) {
 }
 
 pub fn Kennel.pass_month(edit self, seed: Int) {
+  claim @month == old @month + 1 and @dogs.size == old @dogs.size
+  claim every id in 0..@dogs.size { is_a_month_older(old @dogs[id], @dogs[id]) }
+
   @month += 1
   for edit dog in @dogs { dog.grow() }
 

@@ -77,3 +77,17 @@ test "a save that would give two newcomers one number is set aside" {
   expect not is_read("newcomers_so_far", "2")
   expect not is_read("dogs.0.home.household.who.newcomer", "3")
 }
+
+test "a save with a body that its genes and meals couldn't give is set aside" {
+  expect is_read("dogs.6.history.4", `{"legs":11,"back":52,"ears":5,"muzzle":3}`)
+  expect not is_read("dogs.6.history.4", `{"legs":11,"back":48,"ears":5,"muzzle":3}`)
+  expect not is_read("dogs.6.history.4.ears", "8")
+
+  // Next month would panic on this one.
+  expect not is_read("dogs.6.history.4.back", "1000")
+}
+
+test "a save in which a puppy's growth doesn't match its age is set aside" {
+  expect not is_read("dogs.6.born", each("8", "10"))
+  expect not is_read("dogs.2.born", "14")
+}
