@@ -6,7 +6,10 @@ import ./founders { first_dogs, founder_count }
 import ./genes { inherit }
 import ./households { Household, Who, home_of, newcomer_for }
 import ./looks { fresh_name, looks_from }
-import ./pairing { Picks, are_close_kin, litter_size, most_picks, toss, why_not_a_parent }
+import ./pairing {
+  Picks, are_close_kin, are_too_close, is_ready_to_pair, litter_size, most_picks, toss,
+  why_not_a_parent,
+}
 import ./residents { Resident }
 
 pub const bed_count = 8
@@ -31,6 +34,14 @@ pub type Kennel {
         and @dogs[id].genes.come_from(@dogs[parents.first].genes, @dogs[parents.second].genes)
     }
   }
+  // No dog was bred from close kin, or with more than three genes picked.
+  claim every dog in @dogs {
+    if dog.parents is some(parents) {
+      not are_too_close(@dogs, parents.first, parents.second) and parents.chosen.size <= 3
+    }
+  }
+  // No dog is ever without one of the eight beds.
+  claim @dogs.count(dog => dog.home is none) <= 8
   // Every dog has grown for each month since it was born, until its last part stopped.
   claim every dog in @dogs {
     dog.months_grown() == min(@month - dog.born, dog.genes.grown_at())
@@ -108,6 +119,9 @@ pub fn Kennel.new() -> Kennel {
 
 // The dogs that have no home yet.
 pub fn Kennel.boarders(self) -> List<DogId> {
+  claim result.size == @dogs.count(dog => dog.home is none)
+  claim every id in 0..@dogs.size { result.has(id) == (@dogs[id].home is none) }
+
   var ids = List<DogId>()
   for id, dog in @dogs {
     if not dog.is_placed() { ids.push(id) }
@@ -190,10 +204,36 @@ pub fn Kennel.why_not_pair(self, first: DogId, second: DogId) -> Refusal? {
 
 // The puppies go at the end of the record.
 pub fn Kennel.pair(edit self, first: DogId, second: DogId, picks: Picks, seed: Int) {
+  // The limits are written out, so that a slip in a constant is caught.
+  claim succeeds
+    == (first < old @dogs.size
+      and second < old @dogs.size
+      and is_ready_to_pair(old @dogs[first])
+      and is_ready_to_pair(old @dogs[second])
+      and not are_too_close(old @dogs, first, second)
+      and picks.size <= 3
+      and (old @dogs).count(dog => dog.home is none) + 2 <= 8)
   claim if fails { identical(self, old self) } else { @dogs.size == old @dogs.size + 2 }
   claim every id in old @dogs.size..@dogs.size {
     @dogs[id].parents is some(parents) and parents.first == first and parents.second == second
   }
+
+  // Both twins get each picked gene from the parent that it was picked from, and the record says
+  // so.
+  claim every id in old @dogs.size..@dogs.size {
+    @dogs[id].parents?.chosen == picks.keys() and every gene, side in picks {
+      @dogs[id].genes.age(gene)
+        == @dogs[if side is :first { first } else { second }].genes.age(gene)
+    }
+  }
+
+  // They're newborn and in the kennel, and nothing else changes.
+  claim every id in old @dogs.size..@dogs.size {
+    @dogs[id].born == @month and @dogs[id].home is none
+  }
+
+  claim every id in 0..old @dogs.size { @dogs[id] == old @dogs[id] }
+  claim @waiting == old @waiting and @month == old @month
 
   if @why_not_pair(first, second) is some(refusal) { fail refusal }
   if picks.size > most_picks { fail Refusal.too_many_picks }

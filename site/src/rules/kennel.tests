@@ -8,16 +8,19 @@ const spindle = 3
 const pip = 4
 const button = 5
 
-fn after_months(count: Int) -> Kennel {
-  var kennel = Kennel()
-  for month in 0..count {
+fn raise(edit kennel: Kennel, months: Int) {
+  for month in 0..months {
     kennel.pass_month(month)
     for id in kennel.boarders() {
       kennel.tend(id, :measure)
       kennel.tend(id, :refit)
     }
   }
+}
 
+fn after_months(count: Int) -> Kennel {
+  var kennel = Kennel()
+  raise(edit kennel, count)
   kennel
 }
 
@@ -60,6 +63,19 @@ test "puppies, close kin and a full kennel can't have a litter" {
   expect kennel.pair(pip, bolster, greedy, 0) fails Refusal.too_many_picks
   kennel.pair(pip, bolster, Picks(), 0)
   expect kennel.pair(pip, bolster, Picks(), 0) fails Refusal.no_room
+}
+
+test "half-siblings can't be paired, whichever parent they share and whichever is named first" {
+  (shared, trestle) = (each(marigold, duchess), 6)
+  (mother, father) = each((shared, spindle), (spindle, shared))
+  (first, second) = each((pip, trestle), (trestle, pip))
+  var kennel = Kennel()
+  kennel.pair(mother, father, Picks(), 0)
+  raise(edit kennel, 12)
+  kennel.place(bolster, :resident(:bargee))
+  kennel.place(pip, :resident(:walker))
+  expect kennel.pair(first, second, Picks(), 0) fails Refusal.close_kin
+  expect kennel.pair(pip, spindle, Picks(), 0) succeeds
 }
 
 test "a placed dog frees its bed, stays in the record and can still be a parent" {

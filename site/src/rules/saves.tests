@@ -91,3 +91,12 @@ test "a save in which a puppy's growth doesn't match its age is set aside" {
   expect not is_read("dogs.6.born", each("8", "10"))
   expect not is_read("dogs.2.born", "14")
 }
+
+test "a save with a ninth dog in the kennel is set aside" {
+  var save = json.parse(real_save).tree()
+  mop = save.at("dogs").item(7).tree()
+  for boarders in 7..=9 {
+    expect save.push_at(["dogs"], mop)
+    expect (json.try_decode<Kennel>(save.json()) is none) == (boarders == 9)
+  }
+}
