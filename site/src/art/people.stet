@@ -59,7 +59,7 @@ view Trunk(costume: Costume, bow: F64) {
 view Arm(costume: Costume, x: F64, y: F64, swing: F64) {
   <g class="person" transform="translate({x} {y}) rotate({swing})">
     <rect x="-4" y="-2" width="8" height={arm} rx="4" fill="hsl({costume.hue} 42% 50%)"/>
-    <circle cy={arm} r={hand_radius} fill={costume.skin.color}/>
+    <circle class="hand" cy={arm} r={hand_radius} fill={costume.skin.color}/>
   </g>
 }
 

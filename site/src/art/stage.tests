@@ -1,0 +1,87 @@
+// These measure a visit's picture in Chromium, so they compare the dog with the prop that's really
+// drawn. Each tries an exact fit, and a centimetre too far. Duchess is 60 cm tall, with a back of
+// 52 cm and ears that end 19 cm from the ground.
+import json
+import test_tabs { BrowserTab, becomes_true, css, open_tab }
+import ../rules/saves { save_with }
+
+with test_tabs
+
+// Plays Duchess's visit to a newcomer, up to the moment that settles this hurdle.
+fn at_crux(hurdle: Hurdle) -> BrowserTab {
+  var hurdles: List<Hurdle> = [
+    Hurdle { fixture: :lift, cm: 60 },
+    Hurdle { fixture: :stairs, cm: 60 },
+    Hurdle { fixture: :jar, cm: 60 },
+  ]
+  scene = Int(hurdle.fixture.kind)
+  hurdles[scene] = hurdle
+
+  tab = open_tab("/")
+  tab.set_frame_rate(5)
+  tab.store(:local, "kennel", save_with("waiting.4.hurdles", json.encode(hurdles)))
+  for step in ["Town", "Duchess", "Visit Mr Adeyemi"] { tab.click(step) }
+  expect becomes_true(30s, () => tab.count(css(".results .reading")) == scene + 1)
+  tab
+}
+
+// A part's edges, in centimetres past the hurdle's edge and above the ground.
+data Edges { left: F64, right: F64, bottom: F64, top: F64 }
+
+// The grass or the floor runs from -900 to 900 cm, and its top is at 4 cm. That gives the scale.
+fn measure(tab: BrowserTab, selector: Str) -> List<Edges> {
+  floor = tab.bounding_box(css(".stage :is(rect.grass, .boards)"))
+  scale = floor.width / 1800.0
+  (edge, ground) = (floor.x + 900.0 * scale, floor.y + 4.0 * scale)
+  tab.bounding_boxes(css(".stage {selector}")).map(box => Edges {
+    left: (box.x - edge) / scale,
+    right: (box.x + box.width - edge) / scale,
+    bottom: (ground - box.y - box.height) / scale,
+    top: (ground - box.y) / scale,
+  })
+}
+
+// Sizes are whole centimetres, so this tells any two of them apart.
+fn is_about(drawn: F64, cm: Int) -> Bool { (drawn - F64(cm)).abs() < 0.4 }
+
+fn is_happy(tab: BrowserTab) -> Bool { tab.count(css(".stage .heart")) == 1 }
+
+test "the front paws are drawn on the far bank, or else in the water" {
+  (cm, fits) = each((52, true), (53, false))
+  tab = at_crux(Hurdle { fixture: :gap, cm })
+  (water, legs) = (measure(tab, ".water")[0], measure(tab, ".leg.near"))
+  expect is_about(water.left, 0) and is_about(water.right, cm)
+  expect legs[0].left < water.left and legs[0].bottom > 0.0
+  expect (legs[1].right > water.right) == fits and (legs[1].bottom > 0.0) == fits
+  expect is_happy(tab) == fits
+}
+
+test "the walker's hand is drawn on the dog's head, or else above it" {
+  (cm, fits) = each((60, true), (61, false))
+  tab = at_crux(Hurdle { fixture: :hand, cm })
+
+  // A tilted skull has a loose box, so this goes by the neck, which ends 8 cm below its crown.
+  (hand, neck) = (measure(tab, ".hand")[0], measure(tab, ".neck")[0])
+  expect is_about(hand.bottom, cm) and is_about(neck.top + 8.0, 60)
+  expect hand.left < neck.right < hand.right
+  expect is_happy(tab) == fits
+}
+
+test "the nettles are drawn up to the ear, or else past its tip" {
+  (cm, fits) = each((19, true), (20, false))
+  tab = at_crux(Hurdle { fixture: :nettles, cm })
+  ear = measure(tab, ".ear")[0]
+  under_ear = measure(tab, ".leaf").filter(leaf => leaf.left < ear.right and ear.left < leaf.right)
+  expect under_ear.map(leaf => leaf.top).max() is some(top) and is_about(top, cm)
+  expect is_about(ear.bottom, 19) and is_happy(tab) == fits
+}
+
+test "the dust is drawn swept ahead of the ear, or else left lying below it" {
+  (cm, fits) = each((19, true), (18, false))
+  tab = at_crux(Hurdle { fixture: :dust, cm })
+  (ear, dust) = (measure(tab, ".ear")[0], measure(tab, ".fluff"))
+  expect dust.size == 8 and dust.all(fluff => is_about(fluff.top, cm))
+  expect dust.any(fluff => fluff.left < ear.right and ear.left < fluff.right)
+  expect dust.all(fluff => fluff.right > ear.right) == fits
+  expect is_about(ear.bottom, 19) and is_happy(tab) == fits
+}
