@@ -4,6 +4,7 @@ import ./genes { Gene, Genes, inherit, last_stop }
 import ./looks { Looks }
 
 pub const founder_count = 4
+pub const founders_born = -24
 
 // For each part, one founder starts it at birth and another keeps it growing for the whole year.
 // None does both, so the oddest dogs all have to be bred.
@@ -32,9 +33,9 @@ pub fn first_dogs() -> List<Dog> {
 
 fn founder(name: Str, genes: Genes, looks: Looks) -> Dog {
   claim result.parents is none and result.genes == genes and not result.is_placed()
-  claim result.is_grown() and result.born <= -last_stop
+  claim result.is_grown() and result.born == founders_born
 
-  var dog = Dog(name, none, genes, looks, -24)
+  var dog = Dog(name, none, genes, looks, founders_born)
   for age in 0..last_stop {
     invariant dog.is_grown() or dog.months_grown() == age
 

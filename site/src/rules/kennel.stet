@@ -2,7 +2,7 @@
 import json { Json }
 import random { Rng }
 import ./dog { Chore, Dog, DogId, Parents, is_a_month_older, is_moved_in, is_tended }
-import ./founders { first_dogs, founder_count }
+import ./founders { first_dogs, founder_count, founders_born }
 import ./genes { inherit }
 import ./households { Household, Who, home_of, newcomer_for }
 import ./looks { fresh_name, looks_from }
@@ -42,6 +42,10 @@ pub type Kennel {
   }
   // No dog is ever without one of the eight beds.
   claim @dogs.count(dog => dog.home is none) <= 8
+  // No dog is older than the founders, and none moved in before the kennel opened or in the future.
+  claim every dog in @dogs {
+    dog.born >= founders_born and if dog.home is some(home) { 0 <= home.since <= @month }
+  }
   // Every dog has grown for each month since it was born, until its last part stopped.
   claim every dog in @dogs {
     dog.months_grown() == min(@month - dog.born, dog.genes.grown_at())
@@ -63,7 +67,8 @@ pub type Kennel {
   claim every later in 0..@waiting.size {
     every earlier in 0..later { @waiting[earlier].who != @waiting[later].who }
   }
-  // The next newcomer's number is free.
+  // At most one newcomer has come each month, and the next one's number is free.
+  claim @newcomers_so_far <= @month
   claim every household in @waiting { is_counted(household.who, @newcomers_so_far) }
   claim every dog in @dogs {
     if dog.home is some(home) { is_counted(home.household.who, @newcomers_so_far) }
@@ -183,6 +188,8 @@ pub fn Kennel.has_met(self, who: Who) -> Bool {
 // Word gets round, so each month somebody moves to town who suits a dog that nobody else does. A
 // newcomer leaves again once no dog here would suit them.
 fn Kennel.welcome_newcomer(edit self, edit rng: Rng) {
+  proved require @newcomers_so_far < @month
+
   bodies = @dogs.filter(dog => dog.is_grown() and not dog.is_placed()).map(dog => dog.body())
   @waiting.retain(
     household => household.who is :resident(_) or bodies.any(body => household.accepts(body))

@@ -105,7 +105,7 @@ test "somebody turns up for every odd dog" (seed: i32) {
 }
 
 test "a newcomer leaves when the only dog that suits them has gone elsewhere" {
-  var kennel = Kennel(), rng = random.new(0)
+  var kennel = after_months(101), rng = random.new(0)
   kennel.newcomers_so_far = 100
   kennel.waiting.push(newcomer_for(kennel.dogs[bolster].body(), 99, 0, edit rng))
   kennel.welcome_newcomer(edit rng)

@@ -4,6 +4,7 @@ import random
 import ./dog { Home }
 import ./households { home_of, newcomer_for }
 import ./kennel { Kennel }
+import ./play { play_at_random }
 
 // The game's first version wrote this, in its fourteenth month. Marigold (0) lives with a newcomer
 // and Bolster (1) with Captain Okafor. Trestle (6) and Mop (7) are four months old.
@@ -99,4 +100,33 @@ test "a save with a ninth dog in the kennel is set aside" {
     expect save.push_at(["dogs"], mop)
     expect (json.try_decode<Kennel>(save.json()) is none) == (boarders == 9)
   }
+}
+
+test "a save with an odd number in it is either set aside, or can be played on" {
+  path = each(
+    "month",
+    "newcomers_so_far",
+    "dogs.2.born",
+    "dogs.2.measured_at",
+    "dogs.2.care.bed",
+    "dogs.6.care.ramp",
+    "dogs.6.parents.first",
+    "dogs.6.genes.legs.stop",
+    "dogs.2.history.12.back",
+    "dogs.0.home.since",
+    "waiting.4.arrived",
+    "waiting.4.hurdles.0.cm",
+    "waiting.4.who.newcomer",
+  )
+  number = each(Int.min_value(), -1, 0, 1, 13, 1000, 1 << 56, Int.max_value())
+  var kennel = json.try_decode<Kennel>(save_with(path, "{number}")) else return
+  play_at_random(edit kennel, 200, 1)
+  expect json.try_decode<Kennel>(json.encode(kennel)) == kennel
+}
+
+test "a save with a count or a date that the calendar rules out is set aside" {
+  // Each of these would have led to a panic.
+  expect not is_read("newcomers_so_far", "{1 << 56}")
+  expect not is_read("dogs.2.born", "{Int.min_value()}")
+  expect not is_read("dogs.0.home.since", "{Int.max_value()}")
 }

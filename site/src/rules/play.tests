@@ -1,0 +1,57 @@
+// Games of random moves, wise or not. The proofs leave out panics and JSON, so these look for both.
+import json
+import random { Rng }
+import ./body { Diet }
+import ./care { Care }
+import ./genes { all_genes }
+import ./kennel { Kennel }
+import ./news { advice, news }
+import ./pairing { Picks, Side }
+
+// The dog may be one past the end of the record, and there may be one pick too many.
+fn try_a_move(edit kennel: Kennel, edit rng: Rng) {
+  id = rng.between(0, kennel.dogs.size)
+  match rng.below(5) {
+    0 => kennel.pass_month(rng.below(1 << 48))
+    1 => {
+      (bed, ramp) = (rng.between(20, 180), rng.between(20, 130))
+      kennel.tend(id, :set_care(Care { diet: Diet.all[rng.below(3)], bed, ramp }))
+    }
+    2 => for boarder in kennel.boarders() {
+      kennel.tend(boarder, :measure)
+      kennel.tend(boarder, :refit)
+    }
+    3 => {
+      var picks = Picks()
+      for gene in rng.sample(all_genes, rng.below(5)) { picks[gene] = Side.all[rng.below(2)] }
+      kennel.pair(id, rng.below(kennel.dogs.size), picks, rng.below(1 << 48))
+    }
+    else => for household in copy kennel.waiting {
+      kennel.place(id, household.who) catch _ { continue }
+    }
+  }
+}
+
+pub fn play_at_random(edit kennel: Kennel, moves: Int, seed: Int) {
+  var rng = random.new(seed)
+  for _ in 0..moves {
+    try_a_move(edit kennel, edit rng) catch _ { continue }
+    _ = (news(kennel), advice(kennel))
+  }
+}
+
+test "whatever is played, nothing panics, and the save reads back the same" (seed: Int) {
+  var kennel = Kennel()
+  for stretch in 0..4 {
+    play_at_random(edit kennel, 100, seed +% stretch)
+    expect json.try_decode<Kennel>(json.encode(kennel)) == kennel
+  }
+}
+
+test "random play gets as far as grandpuppies with homes" {
+  var kennel = Kennel()
+  play_at_random(edit kennel, 400, 1)
+  expect kennel.dogs.any(
+    dog => dog.is_placed() and dog.parents is some(parents) and parents.first >= 6
+  )
+}
