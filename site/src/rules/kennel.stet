@@ -138,6 +138,11 @@ pub fn Kennel.boarders(self) -> List<DogId> {
 pub fn Kennel.has_room_for_litter(self) -> Bool { @boarders().size + litter_size <= bed_count }
 
 pub fn Kennel.dog_living_with(self, who: Who) -> DogId? {
+  claim match result {
+    some(id) => @dogs[id].lives_with(who)
+    none => every dog in @dogs { not dog.lives_with(who) }
+  }
+
   @dogs.find_where(dog => dog.lives_with(who))
 }
 
@@ -163,9 +168,36 @@ pub fn Kennel.tend(edit self, id: DogId, chore: Chore) {
   @dogs[id].tend(chore)
 }
 
+spec fn needs_a_home(dog: Dog) -> Bool { dog.is_grown() and dog.home is none }
+
+spec fn Kennel.suits_each_newcomer(self) -> Bool {
+  every household in @waiting {
+    household.who is :resident(_)
+      or any dog in @dogs { needs_a_home(dog) and household.accepts(dog.body()) }
+  }
+}
+
+spec fn Kennel.has_a_suitor_for_each_dog(self) -> Bool {
+  every dog in @dogs {
+    if needs_a_home(dog) {
+      any household in @waiting { household.accepts(dog.body()) }
+    }
+  }
+}
+
+// A resident is waiting, unless all twelve have their dogs.
+spec fn Kennel.has_someone_to_breed_for(self) -> Bool {
+  (any household in @waiting { household.who is :resident(_) })
+    or every resident in Resident.all { @dog_living_with(:resident(resident)) is not none }
+}
+
 pub fn Kennel.pass_month(edit self, seed: Int) {
   claim @month == old @month + 1 and @dogs.size == old @dogs.size
   claim every id in 0..@dogs.size { is_a_month_older(old @dogs[id], @dogs[id]) }
+  claim @suits_each_newcomer() and @has_someone_to_breed_for()
+
+  // If a dog is left with nobody to suit it, that's because a newcomer came for another.
+  claim @has_a_suitor_for_each_dog() or @newcomers_so_far == old @newcomers_so_far + 1
 
   @month += 1
   for edit dog in @dogs { dog.grow() }
@@ -176,12 +208,18 @@ pub fn Kennel.pass_month(edit self, seed: Int) {
 }
 
 fn Kennel.welcome_resident(edit self) {
+  claim @has_someone_to_breed_for()
+
   if @waiting.count(household => household.who is :resident(_)) >= most_residents_waiting { return }
   next = Resident.all.first_where(resident => not @has_met(:resident(resident))) else return
   @waiting.push(home_of(next, @month))
 }
 
 pub fn Kennel.has_met(self, who: Who) -> Bool {
+  claim result
+    == ((any household in @waiting { household.who == who })
+      or any dog in @dogs { dog.lives_with(who) })
+
   @waiting.any(household => household.who == who) or @dog_living_with(who) is not none
 }
 
@@ -189,6 +227,9 @@ pub fn Kennel.has_met(self, who: Who) -> Bool {
 // newcomer leaves again once no dog here would suit them.
 fn Kennel.welcome_newcomer(edit self, edit rng: Rng) {
   proved require @newcomers_so_far < @month
+  claim @suits_each_newcomer()
+  claim @has_a_suitor_for_each_dog() or @newcomers_so_far == old @newcomers_so_far + 1
+  claim every household in old @waiting { household.who is :newcomer(_) or @waiting.has(household) }
 
   bodies = @dogs.filter(dog => dog.is_grown() and not dog.is_placed()).map(dog => dog.body())
   @waiting.retain(
