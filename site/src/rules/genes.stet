@@ -53,6 +53,10 @@ pub fn Genes.grown_at(self) -> Int {
 }
 
 pub fn Genes.come_from(self, first: Genes, second: Genes) -> Bool {
+  claim result == every gene in all_genes {
+    @age(gene) == first.age(gene) or @age(gene) == second.age(gene)
+  }
+
   Part.all.all(part => {
     (own, a, b) = (@schedule(part), first.schedule(part), second.schedule(part))
     (own.start == a.start or own.start == b.start) and (own.stop == a.stop or own.stop == b.stop)
