@@ -197,7 +197,7 @@ pub fn Kennel.pass_month(edit self, seed: Int) {
   claim @suits_each_newcomer() and @has_someone_to_breed_for()
 
   // If a dog is left with nobody to suit it, that's because a newcomer came for another.
-  claim @has_a_suitor_for_each_dog() or @newcomers_so_far == old @newcomers_so_far + 1
+  claim @has_a_suitor_for_each_dog() or @has_met(:newcomer(old @newcomers_so_far))
 
   @month += 1
   for edit dog in @dogs { dog.grow() }
@@ -228,7 +228,7 @@ pub fn Kennel.has_met(self, who: Who) -> Bool {
 fn Kennel.welcome_newcomer(edit self, edit rng: Rng) {
   proved require @newcomers_so_far < @month
   claim @suits_each_newcomer()
-  claim @has_a_suitor_for_each_dog() or @newcomers_so_far == old @newcomers_so_far + 1
+  claim @has_a_suitor_for_each_dog() or @has_met(:newcomer(old @newcomers_so_far))
   claim every household in old @waiting { household.who is :newcomer(_) or @waiting.has(household) }
 
   bodies = @dogs.filter(dog => dog.is_grown() and not dog.is_placed()).map(dog => dog.body())
