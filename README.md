@@ -15,24 +15,45 @@ It's written in Stet, and drawn in HTML and SVG. Stet's pages are experimental, 
 - **Town.** Compare a dog with each household's list, and take it on a trial visit. Each month a newcomer arrives for one grown dog that nobody suits. Newcomers don't count toward the twelve, and leave when no dog in the kennel suits them.
 - **Family record.** It has every dog, with its parents, its growth and its home.
 
-The kennel is saved in the browser, and shared by its tabs. *Start a new kennel* asks first, and then erases everything, including the record. A save that can't be read, or that breaks one of the first three rules below, gives way to a new kennel, and the page says so.
+The kennel is saved in the browser, and shared by its tabs. *Start a new kennel* asks first, and then erases everything, including the record. A save that can't be read, or that fails the checks below, gives way to a new kennel, and the page says so.
 
 ## The rules that it keeps
 
-These are proved, in site/src/rules:
+### Proved
 
-- **A household accepts a dog only if its actual measurements pass every listed doorway, step and reach.** A placed dog is grown, and its real body passes its home's whole list. A grown, comfortable dog in the kennel that passes a waiting household's list is never refused.
-- **Each growth gene comes from one of the two parents,** and a litter's parents are the two dogs that were paired. The four founders have no parents on record.
-- **No bone shrinks with age.** At every age, each is at least as long as at any earlier one.
-- **Dogs already placed stay in the family record.** Nothing that's done to a kennel removes a dog, or changes a placed one. The page starts a new kennel only after a yes, though that proof rests on Stet's experimental model of pages.
-- A newcomer's home passes the dog that it was made for, and refitting a freshly measured dog makes it comfortable.
+These are proved in site/src/rules. The first four are the spec's.
 
-The proofs say nothing about a call that panics. These are only tested:
+- **A household accepts a dog only if its actual measurements pass every listed doorway, step and reach.** A placed dog is grown, and its real body passes its home's whole list. A resident's list is always their row of the table in residents.stet, and a newcomer's is a doorway, a step and a reach. A grown, comfortable dog in the kennel that passes a waiting household's list is never refused.
+- **Each growth gene comes from one of the two parents,** and a litter's parents are the two dogs that were paired. Both twins get each picked gene from the parent that it was picked from. Only the four founders have no parents on record.
+- **No bone shrinks with age.** At every age, each is at least as long as at any earlier one, and no month of a dog's history is ever rewritten.
+- **Dogs already placed stay in the family record.** Nothing that's done to a kennel removes a dog, or changes a placed one.
+- **A household gets one dog.** It stops waiting once it has it, and never comes back. A resident doesn't leave before then.
+- **A month gives each puppy exactly one month's growth,** in the parts that are due at its own age. It grows by the meal that's served if its bed and ramp fit its real body, and by a light one otherwise. A grown dog doesn't change.
+- **Two dogs can be paired just when** both are grown, each either has a home or is measured and comfortable, no more than three genes are picked, two of the eight beds are free, and they aren't close kin. That means the same dog, a parent and its puppy, or two that share even one parent.
+- **Tending or placing a dog changes no other dog,** nor its own body. Pairing changes no dog that's already there. A chore, pairing or placing that's refused changes nothing. Refitting a freshly measured dog makes it comfortable.
+- **After each month,** a resident is waiting unless all twelve have their dogs, and every waiting newcomer suits a grown dog in the kennel. If a grown dog is left that nobody suits, a newcomer has just arrived for another. A newcomer's home passes the dog that it was made for.
 
-- That each part grows in the right months, by the amount that its meals give.
-- That picked genes reach the puppies, that the others are a fair toss, and the limits on pairing.
-- That the game can be finished, which a test does by playing it, and that a newcomer does turn up for an odd dog.
-- All that the page shows: figures, growth charts, odds, the record, and whether a visit's animation agrees with its verdict. Most of the artwork has only been looked at.
+The page starts a new kennel only after a yes, and only the five moves in game.stet write the save. Those two claims are in app.stet, and rest on Stet's experimental model of pages.
+
+### Where the proofs stop
+
+- They say nothing about a call that panics.
+- They take the game's tables as given: what each meal adds, a newborn's size, the founders' genes, and what each resident lists. They also share with the code the lookups that find a part's bone and its genes.
+- They end at the kennel's methods. That game.stet only calls those, and that a screen passes it the dog, the picks and the household that you chose, is only tested.
+
+### Checked when a save is read
+
+A save is tested against the claims on Kennel, Dog and Household, and set aside if it breaks one. So it's refused if it has no dogs, a gene from neither parent, growth that doesn't follow from a dog's genes and age, a list that isn't the household's, a dog that doesn't fit its home, a household with two dogs, a litter from close kin, or a ninth dog in the kennel. A save that's been edited by hand and still keeps those rules is read, even if a dog has been taken out of it.
+
+This makes the tables of meals and residents part of the saved format. Changing one would turn old saves away, so `stet check` stops it until there's an upgrade (`stet doc HOW.migrate`).
+
+### Only tested
+
+- That genes which aren't picked are a fair toss.
+- That the game can be finished, which a test does by playing it, and that every odd dog gets a newcomer in the end.
+- That games of random moves don't panic, and that their saves read back the same, as does one from the game's first version.
+- That a visit's animation agrees with its verdict. For generated dogs, tests find where the paws, head, ears, nose or rump are at each kind of hurdle. At the water, the walker's hand, the nettles and the dust, they also measure one dog against the prop in Chromium, at an exact fit and a centimetre out.
+- The rest of what the page shows: figures, growth charts, odds and the record. Most of the artwork has only been looked at.
 - Saving, two tabs at once, and fitting a phone.
 
 ## The code
