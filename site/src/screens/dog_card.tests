@@ -39,3 +39,13 @@ test "a half-typed name stays with its own dog, and a blank one is ignored" {
   expect tab.value("Name") == "Button"
   expect tab.texts(css(".boarder .name"))[4..] == ["Sir Lan", "Button"]
 }
+
+test "a name that's rubbed out a letter at a time comes back whole" {
+  tab = open_tab("/")
+  tab.click("Marigold")
+  tab.press_in("Name", "end")
+  for _ in 0..8 { tab.press("backspace") }
+  expect tab.value("Name") == ""
+  tab.click("Measure")
+  expect tab.value("Name") == "Marigold"
+}
