@@ -49,3 +49,21 @@ test "a name that's rubbed out a letter at a time comes back whole" {
   tab.click("Measure")
   expect tab.value("Name") == "Marigold"
 }
+
+type Key = backspace | space | x
+
+test "an edit ends with the name that's in the field, or the old one if that's blank" (
+  keys: [Key; 6],
+  is_reloaded: Bool,
+) {
+  tab = open_tab("/")
+  var name = "Pip"
+  for edit_keys in [keys[..4], keys[4..]] {
+    tab.press_in("Name", "end")
+    for key in edit_keys { tab.press(key.name) }
+    typed = tab.value("Name")
+    if not typed.is_blank() { name = typed.trim() }
+    if is_reloaded { tab.reload() } else { tab.click("Measure") }
+    expect tab.value("Name") == name and tab.texts(css(".boarder .name"))[5] == "Button"
+  }
+}
