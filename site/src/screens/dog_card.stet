@@ -32,13 +32,17 @@ pub view DogCard(id: DogId) {
   </section>
 }
 
-// Each keystroke is saved, so nothing is lost if another dog is chosen. A blank name is ignored.
+data Draft { typed: Text, old_name: Text }
+
+// Each keystroke is saved, so nothing is lost if another dog is chosen. While the field is blank,
+// the dog has the name that it had before the edit.
 view NameField(id: DogId) {
-  var draft: Text? = none
+  var draft: Draft? = none
 
   fn rename(typed: Str) {
-    @draft = typed
-    if not typed.is_blank() { game.tend(id, :rename(typed.trim())) }
+    old_name = @draft?.old_name else game.dogs[id].name
+    @draft = Draft { typed, old_name }
+    game.tend(id, :rename(if typed.is_blank() { old_name } else { typed.trim() }))
   }
 
   <label class="name-field">
@@ -46,7 +50,7 @@ view NameField(id: DogId) {
     <input
       aria-label="Name"
       maxlength={longest_name}
-      value={@draft else game.dogs[id].name}
+      value={@draft?.typed else game.dogs[id].name}
       on.input={rename(value)}
       on.blur={@draft = none}
     />
