@@ -120,3 +120,16 @@ test "a visit that's broken off changes nothing, and the next starts from the be
   wait(20s)
   expect tab.count(css(".tile")) == 6 and tab.count(css(".household")) == 3
 }
+
+test "a press that's aimed at Skip as the visit ends doesn't give the dog away" {
+  tab = open_tab("/")
+  tab.set_frame_rate(5)
+  tab.resize(600, 800)
+  for step in ["Town", "Bolster", "Visit Captain Okafor"] { tab.click(step) }
+  expect becomes_true(30s, () => tab.count(css(".results .reading")) == 3)
+  tab.point_at("Skip", 20.0, 5.0)
+  expect becomes_true(9s, () => tab.is_visible("Let Bolster stay"))
+  tab.pointer_down()
+  tab.pointer_up()
+  expect tab.texts(css(".score")) == ["0 of 12 homes"]
+}
