@@ -1,3 +1,4 @@
+import random
 import test_tabs { css, open_tab }
 
 with test_tabs
@@ -50,20 +51,15 @@ test "a name that's rubbed out a letter at a time comes back whole" {
   expect tab.value("Name") == "Marigold"
 }
 
-type Key = backspace | space | x
-
-test "an edit ends with the name that's in the field, or the old one if that's blank" (
-  keys: [Key; 6],
-  is_reloaded: Bool,
-) {
-  tab = open_tab("/")
-  var name = "Pip"
-  for edit_keys in [keys[..4], keys[4..]] {
+test "an edit ends with the name that's in the field, or the old one if that's blank" {
+  (tab, keys) = (open_tab("/"), ["backspace", "backspace", "space", "x"])
+  var name = "Pip", rng = random.new(each(0..4))
+  for _ in 0..12 {
     tab.press_in("Name", "end")
-    for key in edit_keys { tab.press(key.name) }
+    for _ in 0..rng.between(1, 6) { tab.press(keys[rng.below(keys.size)]) }
     typed = tab.value("Name")
     if not typed.is_blank() { name = typed.trim() }
-    if is_reloaded { tab.reload() } else { tab.click("Measure") }
+    if rng.below(2) == 0 { tab.reload() } else { tab.click("Measure") }
     expect tab.value("Name") == name and tab.texts(css(".boarder .name"))[5] == "Button"
   }
 }
