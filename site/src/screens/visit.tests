@@ -1,4 +1,5 @@
 import test_tabs { becomes_true, css, open_tab, wait }
+import ../rules/looks { longest_name }
 import ../rules/saves { save_with }
 
 with test_tabs
@@ -132,4 +133,21 @@ test "a press that's aimed at Skip as the visit ends doesn't give the dog away" 
   tab.pointer_down()
   tab.pointer_up()
   expect tab.texts(css(".score")) == ["0 of 12 homes"]
+}
+
+test "the offer to stay never appears where another button was, and is all on the screen" {
+  set_time_limit(3m)
+  (tab, name) = (open_tab("/"), each("Bo", "Bolster", "W".repeat(longest_name)))
+  tab.click("Bolster")
+  tab.type("Name", name)
+  for step in ["Town", "Visit Captain Okafor"] { tab.click(step) }
+  for width in 320..=800 by 40 {
+    tab.resize(width, 800)
+    earlier = tab.bounding_boxes(css(".visit button"))
+    tab.click("Skip")
+    offer = tab.bounding_box("Let {name} stay")
+    expect not earlier.any(button => button.overlaps(offer))
+    expect offer.x > 0.0 and not tab.overflows_horizontally(css(".visit, .visit button"))
+    tab.click("Watch again")
+  }
 }
