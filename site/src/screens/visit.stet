@@ -86,13 +86,15 @@ view Visit(visit: Trial) {
       }
     </p>
     is_over = @scene == @hurdles.size
-    // This comes first, so that a second press of Skip can't land on it.
-    if is_over and @is_accepted and not @dog.is_placed() {
-      <button class="primary" on.click={move_in(visit)}>"Let {@dog.name} stay"</button>
-    }
-    <button class="replay" on.click={play_from(if is_over { 0 } else { @hurdles.size })}>
-      if is_over { "Watch again" } else { "Skip" }
-    </button>
-    <button on.click={end()}>"Close"</button>
+    <div class="choices">
+      // This appears to the left of the others, so that a press meant for them can't land on it.
+      if is_over and @is_accepted and not @dog.is_placed() {
+        <button class="primary" on.click={move_in(visit)}>"Let {@dog.name} stay"</button>
+      }
+      <button class="replay" on.click={play_from(if is_over { 0 } else { @hurdles.size })}>
+        if is_over { "Watch again" } else { "Skip" }
+      </button>
+      <button on.click={end()}>"Close"</button>
+    </div>
   </footer>
 }
