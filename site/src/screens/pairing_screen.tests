@@ -65,3 +65,12 @@ test "a grown puppy has to be measured and comfortable, and can't be paired with
   tab.click("Pip")
   expect tab.is_disabled("Pair them") and tab.is_visible("Those two are too closely related.")
 }
+
+test "tabbing back up the genes doesn't leave the focus behind the bar" {
+  (tab, gene) = (open_tab("/"), "Legs stop at 7, from Spindle")
+  tab.resize(740, 360)
+  tab.click("Pairing")
+  tab.focus("Start a new kennel")
+  while not tab.is_focused(gene) { tab.press("shift+tab") }
+  expect not tab.bounding_box(gene).overlaps(tab.bounding_box(css(".bar")))
+}
