@@ -1,4 +1,4 @@
-import test_tabs { css, open_tab }
+import test_tabs { css, open_tab, role }
 import ./rules/saves { save_with }
 
 with test_tabs
@@ -84,4 +84,17 @@ test "nothing breaks under random use" {
   tab.set_frame_rate(4)
   tab.click(each("Kennel", "Pairing", "Town", "Family record"))
   tab.run_random_steps(80)
+}
+
+test "whatever has the keyboard's focus can be seen below the bar" {
+  set_time_limit(3m)
+  (tab, (width, height)) = (open_tab("/"), each((740, 360), (360, 500)))
+  tab.resize(width, height)
+  tab.click(each("Kennel", "Pairing", "Town", "Family record"))
+  tab.press_in("Start a new kennel", "shift+tab")
+  while not tab.is_focused(role(:tabpanel)) {
+    (focus, bar) = (tab.bounding_box(css(":focus")), tab.bounding_box(css(".bar")))
+    expect focus.y + focus.height / 2.0 > bar.y + bar.height
+    tab.press("shift+tab")
+  }
 }
