@@ -14,6 +14,9 @@ header p { font: italic 1.1rem var(--font-heading); opacity: 0.8 }
 .bar :global([role=tab][aria-selected=true]) { background: var(--ink); color: var(--sheet) }
 main :global([role=tabpanel]) { display: block; margin: 0; padding: 0 }
 
+/* Whatever is scrolled to, or gets the focus, stops short of the bar. */
+main :global([role=tabpanel] *) { scroll-margin-top: 7rem }
+
 footer { display: flex; flex-wrap: wrap; justify-content: center; gap: 0.2rem 0.6rem; margin-top: 1.2rem; font-size: 0.85rem }
 
 @media (width < 700px) {

@@ -1,4 +1,4 @@
-.page { display: grid; gap: 0.6rem; scroll-margin-top: 7rem }
+.page { display: grid; gap: 0.6rem }
 .page :global(.chart) { --bar-height: 1rem; row-gap: 0.1rem }
 svg { width: 100%; height: 8rem; border-radius: 10px; background: #f6ead2 }
 text { fill: var(--ink); text-anchor: middle }
