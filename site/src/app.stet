@@ -16,15 +16,8 @@ import ./screens/visit { VisitDialog }
 // The family record is only ever given up after a yes.
 claim before game.start_again() { dialog.confirm returned true }
 
-// No handler can go around that, since only these write the save. The others each call one of the
-// kennel's methods, which keep the record.
-claim never uses Storage.set except [
-  game.start_again,
-  game.pass_month,
-  game.tend,
-  game.pair,
-  game.place,
-]
+// No handler can go around that, since only a move also writes the save, and it keeps the record.
+claim never uses Storage.set except [game.start_again, game.play]
 
 action ask_to_start_again() {
   skip if running

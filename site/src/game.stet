@@ -5,7 +5,7 @@ import ./art/pose { Shape, eased, shape_of }
 import ./frames
 import ./rules/dog { Chore, DogId }
 import ./rules/households { Who }
-import ./rules/kennel { Kennel, Refusal }
+import ./rules/kennel { Kennel, Move }
 import ./rules/pairing { Picks, litter_size }
 
 const stretch_time = 0.6
@@ -30,41 +30,33 @@ pub fn drawn_shape(id: DogId) -> Shape {
 
 fn new_seed() -> Int { Random.below(1 << 48) }
 
-pub action pass_month() {
-  restart if running
-
-  @earlier_shapes = List.filled_by(@dogs.size, id => drawn_shape(id))
-  seed = new_seed()
-  @store.change(it => it.pass_month(seed))
-  await frames.play(stretch_time, stretch_time, seconds => @stretch = eased(seconds / stretch_time))
-}
-
-pub fn tend(id: DogId, chore: Chore) {
-  @store.change(it => it.tend(id, chore)) catch refusal { explain(refusal) }
-}
-
-// Returns the elder twin.
-pub fn pair(first: DogId, second: DogId, picks: Picks) -> DogId? {
-  seed = new_seed()
-  @store.change(it => it.pair(first, second, picks, seed)) catch refusal {
-    explain(refusal)
-    return none
-  }
-
-  @dogs.size - litter_size
-}
-
-// Returns whether the dog has moved in.
-pub fn place(id: DogId, who: Who) -> Bool {
-  @store.change(it => it.place(id, who)) catch refusal {
-    explain(refusal)
+// Returns false if the move is refused. The screens offer only what's allowed, so that happens when
+// another tab has got there first.
+fn play(move: Move) -> Bool {
+  @store.change(it => it.play(move)) catch refusal {
+    toasts.show(refusal.text, kind: :warning)
     return false
   }
 
   true
 }
 
-pub fn start_again() { @store.set(Kennel()) }
+pub action pass_month() {
+  restart if running
 
-// The screens offer only what's allowed, so this is seen when another tab has got there first.
-fn explain(refusal: Refusal) { toasts.show(refusal.text, kind: :warning) }
+  @earlier_shapes = List.filled_by(@dogs.size, id => drawn_shape(id))
+  _ = play(:pass_month(new_seed()))
+  await frames.play(stretch_time, stretch_time, seconds => @stretch = eased(seconds / stretch_time))
+}
+
+pub fn tend(id: DogId, chore: Chore) { _ = play(:tend(id, chore)) }
+
+// Returns the elder twin.
+pub fn pair(first: DogId, second: DogId, picks: Picks) -> DogId? {
+  if play(:pair(first, second, picks, new_seed())) { @dogs.size - litter_size } else { none }
+}
+
+// Returns whether the dog has moved in.
+pub fn place(id: DogId, who: Who) -> Bool { play(:place(id, who)) }
+
+pub fn start_again() { @store.set(Kennel()) }

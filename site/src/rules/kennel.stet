@@ -107,6 +107,13 @@ spec fn differ_only_at(id: DogId, was: [Dog], now: [Dog]) -> Bool {
   now.size == was.size and every other in 0..was.size { other == id or now[other] == was[other] }
 }
 
+// All that a player can do to a kennel.
+pub type Move =
+  | pass_month(seed: Int)
+  | tend(id: DogId, chore: Chore)
+  | pair(first: DogId, second: DogId, picks: Picks, seed: Int)
+  | place(id: DogId, who: Who)
+
 pub table Refusal | text: Str {
   not_here        | "That dog isn’t in the kennel."
   not_ready       | "Both parents have to be grown, measured and comfortable."
@@ -155,6 +162,15 @@ pub fn Kennel.is_complete(self) -> Bool { @residents_suited() == Resident.all.si
 pub fn Kennel.descent(self, id: DogId) -> Text {
   parents = @dogs[id].parents else return "Founder"
   "{@dogs[parents.first].name} × {@dogs[parents.second].name}"
+}
+
+pub fn Kennel.play(edit self, move: Move) {
+  match move {
+    :pass_month(seed) => @pass_month(seed)
+    :tend(id, chore) => @tend(id, chore)
+    :pair(first, second, picks, seed) => @pair(first, second, picks, seed)
+    :place(id, who) => @place(id, who)
+  }
 }
 
 pub fn Kennel.tend(edit self, id: DogId, chore: Chore) {
