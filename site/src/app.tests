@@ -98,3 +98,21 @@ test "whatever has the keyboard's focus can be seen below the bar" {
     tab.press("shift+tab")
   }
 }
+
+test "a visit that's left open can't place a dog from the next kennel" {
+  (tab, other) = (open_tab("/"), open_tab("/"))
+  tab.click("Bolster")
+  tab.type("Name", "Rex")
+  for step in ["Town", "Visit Captain Okafor", "Skip"] { tab.click(step) }
+  expect tab.is_visible("Let Rex stay")
+  for step in ["Start a new kennel", "Start again"] { other.click(step) }
+  if tab.is_visible("Let Rex stay") { tab.click("Let Rex stay") }
+  expect other.texts(css(".score")) == ["0 of 12 homes"]
+}
+
+test "genes that were picked in one kennel aren't picked in the next" {
+  tab = open_tab("/")
+  for step in ["Pairing", "Legs start at 3, from Spindle"] { tab.click(step) }
+  for step in ["Start a new kennel", "Start again"] { tab.click(step) }
+  expect tab.texts(css(".picks-left")) == ["3 picks left"]
+}
