@@ -116,3 +116,45 @@ test "genes that were picked in one kennel aren't picked in the next" {
   for step in ["Start a new kennel", "Start again"] { tab.click(step) }
   expect tab.texts(css(".picks-left")) == ["3 picks left"]
 }
+
+// Each leaves something chosen or half done, in the real save's fourteenth month.
+const unfinished: List<List<Text>> = [
+  ["Button"],
+  ["Pairing", "Duchess", "Legs start at 3, from Spindle"],
+  ["Town", "Spindle", "Visit Miss Pym", "Skip"],
+  ["Town", "Call on Rex and Captain Okafor", "Skip"],
+  ["Family record", "Duchess in the tree"],
+]
+
+test "after a fresh start, a tab shows just what one that's newly opened does" {
+  (tab, other) = (open_tab("/"), open_tab("/"))
+  tab.store(:local, "kennel", save_with("dogs.1.name", `"Rex"`))
+  for step in unfinished[each(0..unfinished.size)] { tab.click(step) }
+  for step in ["Start a new kennel", "Start again"] { other.click(step) }
+  other.reload()
+  expect tab.count(role(:dialog)) == 0
+  for screen in ["Family record", "Kennel", "Pairing", "Town"] {
+    tab.click(screen)
+    other.click(screen)
+    expect tab.screen() == other.screen()
+  }
+}
+
+test "a tab that has slept through a fresh start makes no move in the new kennel" {
+  (tab, elsewhere) = (open_tab("/"), open_tab("/", browser: "elsewhere"))
+  for step in ["Start a new kennel", "Start again"] { elsewhere.click(step) }
+  fresh = elsewhere.stored(:local, "kennel")
+  steps = each<List<Text>>(
+    ["Next month"],
+    ["Hearty"],
+    ["Pairing", "Pair them"],
+    ["Town", "Bolster", "Visit Captain Okafor", "Skip", "Let Bolster stay"],
+  )
+  tab.store(:local, "kennel", fresh, is_heard: false)
+  for step in steps { tab.click(step) }
+  expect tab.stored(:local, "kennel") == fresh
+
+  // It has caught up by the next move.
+  tab.click("Next month")
+  expect tab.texts(css(".date")) == ["April, year 1"]
+}
