@@ -62,7 +62,7 @@ view Page() {
     if game.is_save_unreadable {
       <p class="alert warning">"Your saved kennel couldn’t be read, so this is a new one."</p>
     }
-    <tabs.Panel id="screens">
+    <tabs.Panel id="screens" key={game.stamp}>
       match navigation.screen {
         :kennel => <KennelScreen/>
         :pairing => <PairingScreen/>

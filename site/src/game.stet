@@ -17,6 +17,9 @@ pub live dogs = @kennel.dogs
 pub live is_save_unreadable = @store.is_unreadable
 pub live boarders = @kennel.boarders()
 
+// Whatever remembers a dog by its id has to forget it when this changes.
+pub live stamp = @kennel.stamp
+
 // When a month passes, the dogs are drawn stretching from these shapes to their new ones.
 var earlier_shapes: List<Shape> = []
 var stretch = 1.0
@@ -33,7 +36,8 @@ fn new_seed() -> Int { Random.below(1 << 48) }
 // Returns false if the move is refused. The screens offer only what's allowed, so that happens when
 // another tab has got there first.
 fn play(move: Move) -> Bool {
-  @store.change(it => it.play(move)) catch refusal {
+  seen = @stamp
+  @store.change(it => it.play(move, seen)) catch refusal {
     toasts.show(refusal.text, kind: :warning)
     return false
   }
@@ -59,4 +63,4 @@ pub fn pair(first: DogId, second: DogId, picks: Picks) -> DogId? {
 // Returns whether the dog has moved in.
 pub fn place(id: DogId, who: Who) -> Bool { play(:place(id, who)) }
 
-pub fn start_again() { @store.set(Kennel()) }
+pub fn start_again() { @store.set(Kennel(stamp: new_seed())) }

@@ -12,6 +12,12 @@ pub table Screen | label: Str {
 pub var screen = Screen.kennel
 var chosen: DogId? = none
 
+task forget_chosen {
+  restart on game.stamp
+
+  @chosen = none
+}
+
 // Until a dog is chosen, and after it has gone, this is one of the youngest.
 pub live dog = game.boarders.min_by(id => (@chosen != id, -game.dogs[id].born))
 

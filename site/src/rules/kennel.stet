@@ -22,6 +22,8 @@ pub type Kennel {
   pub readonly dogs: List<Dog>,
   pub readonly waiting: List<Household>,
   newcomers_so_far: Size,
+  // Each fresh start has a new stamp, since ids from the old kennel would mean other dogs in it.
+  pub readonly stamp: Int? = none,
 }
   // The record begins with the four founders, and every dog after them has parents.
   claim @dogs.size >= founder_count
@@ -73,6 +75,7 @@ pub type Kennel {
   claim every dog in @dogs {
     if dog.home is some(home) { is_counted(home.household.who, @newcomers_so_far) }
   }
+  claim every method { @stamp == old @stamp }
   // A resident goes on waiting until they have a dog.
   claim every method {
     every household in old @waiting {
@@ -122,11 +125,12 @@ pub table Refusal | text: Str {
   no_room         | "Twins need two free beds. Find someone a home first."
   not_waiting     | "That household isn’t looking for a dog any more."
   turned_down     | "That household can’t take this dog."
+  replaced        | "A new kennel has been started in another tab."
 }
 
-pub fn Kennel.new() -> Kennel {
+pub fn Kennel.new(stamp: Int? = none) -> Kennel {
   waiting = Resident.all[..3].map(resident => home_of(resident, 0))
-  Kennel { month: 0, dogs: first_dogs(), waiting, newcomers_so_far: 0 }
+  Kennel { month: 0, dogs: first_dogs(), waiting, newcomers_so_far: 0, stamp }
 }
 
 // The dogs that have no home yet.
@@ -164,7 +168,12 @@ pub fn Kennel.descent(self, id: DogId) -> Text {
   "{@dogs[parents.first].name} × {@dogs[parents.second].name}"
 }
 
-pub fn Kennel.play(edit self, move: Move) {
+// `stamp` is that of the kennel that the player was looking at.
+pub fn Kennel.play(edit self, move: Move, stamp: Int?) {
+  // A move that was meant for one kennel is never made in another.
+  claim if succeeds { stamp == @stamp } else { identical(self, old self) }
+
+  if stamp != @stamp { fail Refusal.replaced }
   match move {
     :pass_month(seed) => @pass_month(seed)
     :tend(id, chore) => @tend(id, chore)

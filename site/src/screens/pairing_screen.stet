@@ -12,11 +12,20 @@ import ./gene_board { GeneBoard }
 import ./growth_chart { GrowthBar }
 import ./prospects { Prospects }
 
+const first_couple: List<DogId> = [0, 3]
+
 // These outlast the screen, so that a half-made plan survives a look at the town.
-var couple: List<DogId> = [0, 3]
+var couple = first_couple
 var picks = Picks()
 
-// After a fresh start, a dog that was chosen may be gone, or be a puppy again.
+task forget_plan {
+  restart on game.stamp
+
+  @couple = first_couple
+  @picks = Picks()
+}
+
+// If the save is cleared, a dog that was chosen may be gone, or be a puppy again.
 live parents = @couple.filter(id => game.dogs.get(id)?.is_grown() == true)
 
 // A third dog takes the place of the one that was chosen first.

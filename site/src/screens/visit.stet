@@ -25,6 +25,12 @@ pub fn call_on(id: DogId) {
 
 fn end() { @trial = none }
 
+task end_with_the_kennel {
+  restart on game.stamp
+
+  end()
+}
+
 fn move_in(visit: Trial) {
   end()
   if game.place(visit.id, visit.household.who) {
