@@ -158,3 +158,14 @@ test "a tab that has slept through a fresh start makes no move in the new kennel
   tab.click("Next month")
   expect tab.texts(css(".date")) == ["April, year 1"]
 }
+
+test "a placed dog is still in the record after the browser is killed" {
+  tab = open_tab("/")
+  for step in ["Town", "Bolster", "Visit Captain Okafor", "Skip"] { tab.click(step) }
+  tab.click("Let Bolster stay")
+
+  // A browser can take a minute to write this area to its disk.
+  for key in tab.stored_keys(:local) { tab.store(:local, key, none, is_heard: false) }
+  tab.reload()
+  expect tab.texts(css(".score")) == ["1 of 12 homes"]
+}
