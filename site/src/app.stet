@@ -60,7 +60,9 @@ view Page() {
       </button>
     </div>
     if game.is_save_unreadable {
-      <p class="alert warning">"Your saved kennel couldn’t be read, so this is a new one."</p>
+      <p class="alert warning">
+        "Your saved kennel couldn’t be read, so this is {if game.has_earlier_save { "an older" } else { "a new" }} one."
+      </p>
     }
     <tabs.Panel id="screens" key={game.stamp}>
       match navigation.screen {

@@ -1,4 +1,4 @@
-import test_tabs { css, open_tab, role }
+import test_tabs { css, open_blank_tab, open_tab, role }
 import ./rules/saves { save_with }
 
 with test_tabs
@@ -33,8 +33,8 @@ test "starting again asks first, and forgets a half-made pairing" {
 test "a save in which a gene comes from neither parent is set aside" {
   tab = open_tab("/")
   tab.click("Next month")
-  saved = tab.stored(:local, "kennel") else panic("a month has been saved")
-  tab.store(:local, "kennel", saved.replace(`{"start":0,"stop":12}`, `{"start":1,"stop":12}`))
+  saved = tab.stored(:unsent, "kennel") else panic("a month has been saved")
+  tab.store(:unsent, "kennel", saved.replace(`{"start":0,"stop":12}`, `{"start":1,"stop":12}`))
   tab.reload()
   expect tab.has_text(css(".alert"), "couldn’t be read")
   expect tab.texts(css(".date")) == ["March, year 1"]
@@ -42,7 +42,7 @@ test "a save in which a gene comes from neither parent is set aside" {
 
 test "a save with no dogs is set aside, and the family record still opens" {
   tab = open_tab("/")
-  tab.store(:local, "kennel", save_with("dogs", "[]"))
+  tab.store(:unsent, "kennel", save_with("dogs", "[]"))
   tab.reload()
   tab.click("Family record")
   expect tab.has_text(css(".alert"), "couldn’t be read")
@@ -51,10 +51,10 @@ test "a save with no dogs is set aside, and the family record still opens" {
 
 test "a save in which Captain Okafor's home lists no hurdles is set aside" {
   tab = open_tab("/")
-  tab.store(:local, "kennel", save_with("dogs.1.name", `"Rex"`))
+  tab.store(:unsent, "kennel", save_with("dogs.1.name", `"Rex"`))
   tab.reload()
   expect tab.count(css(".alert")) == 0 and tab.texts(css(".score")) == ["1 of 12 homes"]
-  tab.store(:local, "kennel", save_with("dogs.1.home.household.hurdles", "[]"))
+  tab.store(:unsent, "kennel", save_with("dogs.1.home.household.hurdles", "[]"))
   tab.reload()
   expect tab.has_text(css(".alert"), "couldn’t be read")
   expect tab.texts(css(".score")) == ["0 of 12 homes"]
@@ -128,7 +128,7 @@ const unfinished: List<List<Text>> = [
 
 test "after a fresh start, a tab shows just what one that's newly opened does" {
   (tab, other) = (open_tab("/"), open_tab("/"))
-  tab.store(:local, "kennel", save_with("dogs.1.name", `"Rex"`))
+  tab.store(:unsent, "kennel", save_with("dogs.1.name", `"Rex"`))
   for step in unfinished[each(0..unfinished.size)] { tab.click(step) }
   for step in ["Start a new kennel", "Start again"] { other.click(step) }
   other.reload()
@@ -143,16 +143,16 @@ test "after a fresh start, a tab shows just what one that's newly opened does" {
 test "a tab that has slept through a fresh start makes no move in the new kennel" {
   (tab, elsewhere) = (open_tab("/"), open_tab("/", browser: "elsewhere"))
   for step in ["Start a new kennel", "Start again"] { elsewhere.click(step) }
-  fresh = elsewhere.stored(:local, "kennel")
+  fresh = elsewhere.stored(:unsent, "kennel")
   steps = each<List<Text>>(
     ["Next month"],
     ["Hearty"],
     ["Pairing", "Pair them"],
     ["Town", "Bolster", "Visit Captain Okafor", "Skip", "Let Bolster stay"],
   )
-  tab.store(:local, "kennel", fresh, is_heard: false)
+  tab.store(:unsent, "kennel", fresh, is_heard: false)
   for step in steps { tab.click(step) }
-  expect tab.stored(:local, "kennel") == fresh
+  expect tab.stored(:unsent, "kennel") == fresh
 
   // It has caught up by the next move.
   tab.click("Next month")
@@ -168,4 +168,32 @@ test "a placed dog is still in the record after the browser is killed" {
   for key in tab.stored_keys(:local) { tab.store(:local, key, none, is_heard: false) }
   tab.reload()
   expect tab.texts(css(".score")) == ["1 of 12 homes"]
+}
+
+test "a kennel that an earlier version saved is played on, until a fresh start erases it" {
+  (tab, save) = (open_blank_tab(), save_with("dogs.1.name", `"Rex"`))
+  tab.store(:local, "kennel", save)
+  tab.visit("/")
+  expect tab.texts(css(".score, .date, .alert")) == ["1 of 12 homes", "April, year 2"]
+  tab.click("Next month")
+  tab.reload()
+  expect tab.texts(css(".score, .date, .alert")) == ["1 of 12 homes", "May, year 2"]
+
+  tab.store(:unsent, "kennel", "damaged")
+  expect tab.has_text(css(".alert"), "an older one") and tab.is_visible("May, year 2")
+  tab.reload()
+  expect tab.has_text(css(".alert"), "an older one") and tab.is_visible("April, year 2")
+  for step in ["Start a new kennel", "Start again"] { tab.click(step) }
+  tab.reload()
+  expect tab.texts(css(".score, .date, .alert")) == ["0 of 12 homes", "March, year 1"]
+  expect tab.stored(:local, "kennel") is none
+}
+
+test "an earlier version's save that can't be read is reported, and left as it is" {
+  tab = open_blank_tab()
+  tab.store(:local, "kennel", "damaged")
+  tab.visit("/")
+  expect tab.has_text(css(".alert"), "couldn’t be read, so this is a new one")
+  tab.click("Next month")
+  expect tab.count(css(".alert")) == 0 and tab.stored(:local, "kennel") == "damaged"
 }

@@ -10,12 +10,20 @@ import ./rules/pairing { Picks, litter_size }
 
 const stretch_time = 0.6
 
-live store = storage.slot("kennel", Kennel())
+// The :unsent area is the one that outlasts a crash. Earlier versions saved in :local, and that
+// kennel stands in while there's none here that can be read.
+live earlier_store = storage.slot("kennel", Kennel())
+live store = storage.slot("kennel", @earlier_store.value, area: :unsent)
 
 pub live kennel = @store.value
 pub live dogs = @kennel.dogs
-pub live is_save_unreadable = @store.is_unreadable
 pub live boarders = @kennel.boarders()
+
+pub live is_save_unreadable =
+  @store.is_unreadable or (@store.found is none and @earlier_store.is_unreadable)
+
+// A tab that was already open keeps the last kennel that it could read.
+pub live has_earlier_save = @store.found is not none or @earlier_store.found is not none
 
 // Whatever remembers a dog by its id has to forget it when this changes.
 pub live stamp = @kennel.stamp
@@ -63,4 +71,7 @@ pub fn pair(first: DogId, second: DogId, picks: Picks) -> DogId? {
 // Returns whether the dog has moved in.
 pub fn place(id: DogId, who: Who) -> Bool { play(:place(id, who)) }
 
-pub fn start_again() { @store.set(Kennel(stamp: new_seed())) }
+pub fn start_again() {
+  @store.set(Kennel(stamp: new_seed()))
+  _ = Storage.set(:local, "kennel", none)
+}

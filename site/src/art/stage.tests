@@ -19,7 +19,7 @@ fn at_crux(hurdle: Hurdle) -> BrowserTab {
 
   tab = open_tab("/")
   tab.set_frame_rate(5)
-  tab.store(:local, "kennel", save_with("waiting.4.hurdles", json.encode(hurdles)))
+  tab.store(:unsent, "kennel", save_with("waiting.4.hurdles", json.encode(hurdles)))
   for step in ["Town", "Duchess", "Visit Mr Adeyemi"] { tab.click(step) }
   expect becomes_true(30s, () => tab.count(css(".results .reading")) == scene + 1)
   tab

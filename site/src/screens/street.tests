@@ -25,7 +25,7 @@ test "a newcomer takes a dog, but isn't one of the twelve" {
 
 test "the town celebrates when all twelve have their dogs" {
   (tab, kennel) = (open_tab("/"), finished_game())
-  tab.store(:local, "kennel", json.encode(kennel))
+  tab.store(:unsent, "kennel", json.encode(kennel))
   expect tab.has_text(css(".bulletin"), "All twelve homes have their dogs")
   tab.click("Town")
   expect tab.count(css(".lit")) == 12 and tab.count(css(".finale .figure")) == 12

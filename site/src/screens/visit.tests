@@ -68,7 +68,7 @@ test "a dog isn't placed twice from two tabs" {
 test "a household that's offered a dog from each of two tabs takes only the first" {
   (tab, other) = (open_tab("/"), open_tab("/"))
   roomy = `[{"fixture":"lift","cm":200},{"fixture":"gap","cm":20},{"fixture":"bowl","cm":90}]`
-  tab.store(:local, "kennel", save_with("waiting.4.hurdles", roomy))
+  tab.store(:unsent, "kennel", save_with("waiting.4.hurdles", roomy))
   for step in ["Town", "Duchess", "Visit Mr Adeyemi", "Skip"] { tab.click(step) }
   for step in ["Town", "Spindle", "Visit Mr Adeyemi", "Skip"] { other.click(step) }
 
