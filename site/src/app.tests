@@ -197,3 +197,17 @@ test "an earlier version's save that can't be read is reported, and left as it i
   tab.click("Next month")
   expect tab.count(css(".alert")) == 0 and tab.stored(:local, "kennel") == "damaged"
 }
+
+test "a stamped kennel can be played on when its save is full, damaged or cleared" {
+  (tab, trouble) = (open_tab("/"), each("full", "damaged", "cleared"))
+  tab.click("Next month")
+  tab.set_storage_full(trouble == "full")
+  for step in ["Start a new kennel", "Start again"] { tab.click(step) }
+  if trouble == "damaged" { tab.store(:unsent, "kennel", "damaged") }
+  if trouble == "cleared" { tab.store(:unsent, "kennel", none) }
+  tab.click("Next month")
+  tab.set_storage_full(false)
+  tab.click("Next month")
+  tab.reload()
+  expect tab.texts(css(".date")) == ["May, year 1"]
+}
