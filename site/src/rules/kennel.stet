@@ -202,6 +202,15 @@ spec fn Kennel.suits_each_newcomer(self) -> Bool {
   }
 }
 
+// Nobody has left town who would suit a dog that's still here.
+spec fn Kennel.still_has_the_suitors_in(self, earlier: [Household]) -> Bool {
+  every household in earlier {
+    every dog in @dogs {
+      if needs_a_home(dog) and household.accepts(dog.body()) { @waiting.has(household) }
+    }
+  }
+}
+
 spec fn Kennel.has_a_suitor_for_each_dog(self) -> Bool {
   every dog in @dogs {
     if needs_a_home(dog) {
@@ -220,6 +229,7 @@ pub fn Kennel.pass_month(edit self, seed: Int) {
   claim @month == old @month + 1 and @dogs.size == old @dogs.size
   claim every id in 0..@dogs.size { is_a_month_older(old @dogs[id], @dogs[id]) }
   claim @suits_each_newcomer() and @has_someone_to_breed_for()
+  claim @still_has_the_suitors_in(old @waiting)
 
   // If a dog is left with nobody to suit it, that's because a newcomer came for another.
   claim @has_a_suitor_for_each_dog() or @has_met(:newcomer(old @newcomers_so_far))
@@ -253,6 +263,7 @@ pub fn Kennel.has_met(self, who: Who) -> Bool {
 fn Kennel.welcome_newcomer(edit self, edit rng: Rng) {
   proved require @newcomers_so_far < @month
   claim @suits_each_newcomer()
+  claim @still_has_the_suitors_in(old @waiting)
   claim @has_a_suitor_for_each_dog() or @has_met(:newcomer(old @newcomers_so_far))
   claim every household in old @waiting { household.who is :newcomer(_) or @waiting.has(household) }
 
