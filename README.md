@@ -10,12 +10,18 @@ It's written in Stet, and drawn in HTML and SVG. Stet's pages are experimental, 
 
 ## How to play
 
-- **Kennel.** Press *Next month* and watch the puppies grow. Meals affect only the parts that are growing that month. Measuring updates your figures, and shows which genes a puppy got. A dog whose bed or ramp is the wrong size eats lightly, and can't visit or be paired.
+- **Kennel.** Press *Next month* and watch the puppies grow. Meals affect only the parts that are growing that month. Measuring updates your figures, and shows which genes a puppy got. A dog whose bed or ramp is the wrong size eats lightly, and can't visit or be paired. A dog can be renamed until it has a home, and keeps its old name if you leave the field blank.
 - **Pairing.** Choose two grown, measured dogs, and pick the parent for up to three of the eight genes. Chance decides the rest. Twins arrive at once, if two of the eight beds are free. Close kin can't be paired, but dogs that have homes can, so no gene is ever lost.
 - **Town.** Compare a dog with each household's list, and take it on a trial visit. Each month a newcomer arrives for one grown dog that nobody suits. Newcomers don't count toward the twelve, and leave when no dog in the kennel suits them.
 - **Family record.** It has every dog, with its parents, its growth and its home.
 
-The kennel is saved in the browser, and shared by its tabs. *Start a new kennel* asks first, and then erases everything, including the record. A save that can't be read, or that fails the checks below, gives way to a new kennel, and the page says so.
+The kennel is saved in the browser, where it's shared by the tabs and outlasts a crash. *Start a new kennel* asks first, and then erases the kennel and its record, and ends any visit or half-made pairing in every tab. A save that can't be read, or that fails the checks below, gives way to an older one if there is one, or else to a new kennel, and the page says so.
+
+## Questions for the owner
+
+- **Should a player be able to download and restore a kennel?** Today it's only in the browser, so clearing the site's data loses it. A save that can't be read is kept in storage, but the page has no way to get it back.
+- **Should saves that are edited by hand be policed further?** One with a dog taken off the end of the record is read. So is one that's set to month 2^56, where *Next month* then panics. Play can't lead to either. Refusing them would take a checksum, and a last month for the game.
+- **May two dogs have the same name?** Today they may, and then "start from Rex" doesn't say which parent is meant. The alternative is to refuse a name that's in the record.
 
 ## The rules that it keeps
 
@@ -26,20 +32,21 @@ These are proved in site/src/rules. The first four are the spec's.
 - **A household accepts a dog only if its actual measurements pass every listed doorway, step and reach.** A placed dog is grown, and its real body passes its home's whole list. A resident's list is always their row of the table in residents.stet, and a newcomer's is a doorway, a step and a reach. A grown, comfortable dog in the kennel that passes a waiting household's list is never refused.
 - **Each growth gene comes from one of the two parents,** and a litter's parents are the two dogs that were paired. Both twins get each picked gene from the parent that it was picked from. Only the four founders have no parents on record.
 - **No bone shrinks with age.** At every age, each is at least as long as at any earlier one, and no month of a dog's history is ever rewritten.
-- **Dogs already placed stay in the family record.** Nothing that's done to a kennel removes a dog, or changes a placed one.
+- **Dogs already placed stay in the family record.** No move removes a dog, or changes a placed one.
 - **A household gets one dog.** It stops waiting once it has it, and never comes back. A resident doesn't leave before then.
 - **A month gives each puppy exactly one month's growth,** in the parts that are due at its own age. It grows by the meal that's served if its bed and ramp fit its real body, and by a light one otherwise. A grown dog doesn't change.
 - **Two dogs can be paired just when** both are grown, each either has a home or is measured and comfortable, no more than three genes are picked, two of the eight beds are free, and they aren't close kin. That means the same dog, a parent and its puppy, or two that share even one parent.
 - **Tending or placing a dog changes no other dog,** nor its own body. Pairing changes no dog that's already there. A chore, pairing or placing that's refused changes nothing. Refitting a freshly measured dog makes it comfortable.
-- **After each month,** a resident is waiting unless all twelve have their dogs, and every waiting newcomer suits a grown dog in the kennel. If a grown dog is left that nobody suits, a newcomer has just arrived for another. A newcomer's home passes the dog that it was made for.
+- **After each month,** a resident is waiting unless all twelve have their dogs, and every waiting newcomer suits a grown dog in the kennel. Nobody who suits one has left. If a grown dog is left that nobody suits, a newcomer has just arrived for another. A newcomer's home passes the dog that it was made for.
+- **A move that was meant for one kennel is refused by a kennel with another stamp.** Giving each fresh start a random stamp is only tested. A browser's first kennel has none, and nor does the one that follows a cleared save, so those two aren't told apart.
 
-The page starts a new kennel only after a yes, and only the five moves in game.stet write the save. Those two claims are in app.stet, and rest on Stet's experimental model of pages.
+*Start a new kennel* acts only after a yes, and the only other code that writes the save is `play` in game.stet. Those two claims are in app.stet, and rest on Stet's experimental model of pages.
 
 ### Where the proofs stop
 
 - They say nothing about a call that panics.
 - They take the game's tables as given: what each meal adds, a newborn's size, the founders' genes, and what each resident lists. They also share with the code the lookups that find a part's bone and its genes.
-- They end at the kennel's methods. That game.stet only calls those, and that a screen passes it the dog, the picks and the household that you chose, is only tested.
+- They end at the kennel's methods. That `play` in game.stet does nothing else to the save, that each move reaches its own method, and that a screen passes on the dog, the picks and the household that you chose, is only tested.
 
 ### Checked when a save is read
 
@@ -49,12 +56,13 @@ This makes the tables of meals and residents part of the saved format. Changing 
 
 ### Only tested
 
-- That genes which aren't picked are a fair toss.
+- That genes which aren't picked are a fair toss for each twin, and that the odds on the pairing screen match real litters.
 - That the game can be finished, which a test does by playing it, and that every odd dog gets a newcomer in the end.
 - That games of random moves don't panic, and that their saves read back the same, as does one from the game's first version.
 - That a visit's animation agrees with its verdict. For generated dogs, tests find where the paws, head, ears, nose or rump are at each kind of hurdle. At the water, the walker's hand, the nettles and the dust, they also measure one dog against the prop in Chromium, at an exact fit and a centimetre out.
 - The rest of what the page shows: figures, growth charts, odds and the record. Most of the artwork has only been looked at.
-- Saving, two tabs at once, and fitting a phone.
+- Saving, two tabs at once, and fitting a phone. Surviving a crash rests on Stet's storage, and was tried by hand.
+- That the keyboard's focus stays clear of the top bar, and that the button which places a dog never appears where *Skip* or *Close* was.
 
 ## The code
 
