@@ -112,9 +112,11 @@ test "a visit that's left open can't place a dog from the next kennel" {
 
 test "genes that were picked in one kennel aren't picked in the next" {
   tab = open_tab("/")
-  for step in ["Pairing", "Legs start at 3, from Spindle"] { tab.click(step) }
-  for step in ["Start a new kennel", "Start again"] { tab.click(step) }
-  expect tab.texts(css(".picks-left")) == ["3 picks left"]
+  for _ in 0..2 {
+    for step in ["Pairing", "Legs start at 3, from Spindle"] { tab.click(step) }
+    for step in ["Start a new kennel", "Start again"] { tab.click(step) }
+    expect tab.texts(css(".picks-left")) == ["3 picks left"]
+  }
 }
 
 // Each leaves something chosen or half done, in the real save's fourteenth month.
