@@ -71,7 +71,7 @@ fn breed_toward(edit kennel: Kennel, wanted: Genes) {
   kennel.pair(first, second, picks, kennel.month)
 }
 
-fn raise_and_place_everyone(edit kennel: Kennel, diet: Diet) {
+pub fn raise_and_place_everyone(edit kennel: Kennel, diet: Diet) {
   while not kennel.boarders().is_empty() {
     for id in kennel.boarders() {
       kennel.tend(id, :set_care(Care { ..kennel.dogs[id].care, diet }))

@@ -1,5 +1,10 @@
 // These read the tree back from the page, and know nothing of how it's laid out.
+import json
 import test_tabs { BoundingBox, BrowserTab, css, open_tab }
+import ../rules/breeder { finished_game, raise_and_place_everyone }
+import ../rules/families { family_of_48, random_family }
+import ../rules/kennel { Kennel }
+import ../rules/pairing { Picks }
 
 with test_tabs
 
@@ -114,4 +119,96 @@ test "Bolster's lines lead to Trestle and Mop, and touch neither Pip nor Button"
   tab = record_after_pairing("Button", "Bolster")
   tab.click("Bolster in the tree")
   expect stories(tab, only_marked: true) == ["Bolster > Mop", "Bolster > Trestle"]
+}
+
+fn record_of(kennel: Kennel) -> BrowserTab {
+  tab = open_tab("/")
+  tab.store(:unsent, "kennel", json.encode(kennel))
+  tab.click("Family record")
+  tab
+}
+
+fn cell_of(point: Point) -> (Int, Int) {
+  (x, y) = ((point.0 / stride).floor().to_int(), (point.1 / stride).floor().to_int())
+  (x else panic("off the page"), y else panic("off the page"))
+}
+
+// The pairs of lines that stay side by side for longer than it takes to cross.
+fn companions(strokes: [Stroke]) -> Set<(Int, Int)> {
+  var passing = Map<(Int, Int), Set<Int>>(), found = Set<(Int, Int)>()
+  for index, stroke in strokes {
+    for (x, y) in stroke.points.map(cell_of) {
+      for i in 0..9 {
+        _ = passing.get_or_insert((x + i % 3 - 1, y + i / 3 - 1), Set()).add(index)
+      }
+    }
+  }
+
+  for index, stroke in strokes {
+    var met_at = Map<Int, Point>()
+    for point in stroke.points {
+      near = passing.get(cell_of(point)) else panic("it passes there itself")
+      met_at.retain((other, _) => near.has(other))
+      for other in near {
+        since = met_at.get_or_insert(other, point)
+        if distance(since, point) > 20.0 { _ = found.add((index, other)) }
+      }
+    }
+  }
+
+  found
+}
+
+fn expect_a_true_tree(kennel: Kennel, chosen: DogId) {
+  (tab, dogs) = (record_of(kennel), kennel.dogs)
+  tab.press_in("{dogs[chosen].name} in the tree", "enter")
+  (cards, strokes) = (cards_in(tab), strokes_in(tab))
+  expect cards.map(card => card.name) == dogs.map(dog => dog.name)
+  for id, card in cards {
+    expect not cards[..id].any(other => other.box.overlaps(card.box))
+  }
+
+  var descents = Map<Text, (DogId, DogId)>()
+  for id, dog in dogs {
+    parents = dog.parents else continue
+    for parent in [parents.first, parents.second] {
+      descents["{dogs[parent].name} > {dog.name}"] = (parent, id)
+    }
+  }
+
+  told = strokes.map(stroke => stroke.story(cards))
+  expect told.filter(story => not descents.has(story)) == []
+  expect told.sorted() == descents.keys().sorted()
+
+  ends = told.filter_map(story => copy descents.get(story))
+  expect strokes.map(stroke => stroke.is_marked)
+    == ends.map(((parent, puppy)) => parent == chosen or puppy == chosen)
+  for (a, b) in companions(strokes) {
+    (one, other) = (ends[a].1, ends[b].1)
+    is_one_litter = one / 2 == other / 2 and dogs[one].parents == dogs[other].parents
+    expect ends[a].0 == ends[b].0 or is_one_litter
+  }
+}
+
+test "in any family, each line joins just a parent and its puppy, and runs with no stranger's" {
+  set_time_limit(2m)
+  seed = each(0..16)
+  size = 8 + 4 * seed
+  expect_a_true_tree(random_family(size, seed), seed * 7 % size)
+}
+
+test "the tree is true for a finished game, and for 48 dogs whose founders bred late" {
+  set_time_limit(2m)
+  expect_a_true_tree(if each(true, false) { finished_game() } else { family_of_48() }, 0)
+}
+
+test "the tree is true for a save that has had a twin taken out by hand" {
+  var kennel = Kennel()
+  raise_and_place_everyone(edit kennel, :regular)
+  for mother in [1, 4, 0] { kennel.pair(mother, 3, Picks(), 0) }
+  var save = json.parse(json.encode(kennel)).tree()
+  _ = save.remove_at(["dogs", each("7", "11")])
+  edited = json.decode<Kennel>(save.json())
+  expect edited.dogs.size == 11
+  expect_a_true_tree(edited, 3)
 }
