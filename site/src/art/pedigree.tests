@@ -3,11 +3,12 @@ import ../rules/breeder { finished_game }
 test "in a large family, every dog is to the right of its parents, with a place to itself" {
   dogs = finished_game().dogs
   spots = pedigree(dogs).spots
-  for id, (x, y) in spots {
+  for id, spot in spots {
     expect spots[..id].all(
-      other => (other.0 - x).abs() > column_width - 1.0 or (other.1 - y).abs() > row_height - 1.0
+      other => (other.x - spot.x).abs() >= 2 * column_margin
+        or (other.y - spot.y).abs() >= row_height
     )
     parents = dogs[id].parents else continue
-    expect spots[parents.first].0 < x and spots[parents.second].0 < x
+    expect spots[parents.first].x < spot.x and spots[parents.second].x < spot.x
   }
 }

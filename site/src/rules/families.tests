@@ -11,7 +11,7 @@ const matches: List<List<(DogId, DogId)>> = [
   [(1, 3), (0, 1), (2, 3)],
   [(4, 6), (5, 3), (8, 10), (7, 0)],
   [(12, 0), (14, 16), (1, 15), (18, 11)],
-  [(20, 3), (2, 22), (24, 26), (21, 9)],
+  [(20, 3), (2, 22), (24, 26), (21, 10)],
   [(28, 30), (32, 13), (34, 25), (28, 30)],
   [(36, 1), (38, 40)],
 ]

@@ -4,7 +4,7 @@ svg { display: block; width: 100% }
 /* A whole family of wagging tails would keep the browser busy. */
 svg :global(.tail), svg :global(.eye) { animation: none }
 
-.descent { fill: none; stroke: #d5c4a3; stroke-width: 1.5 }
+.descent { fill: none; stroke: #b09a72; stroke-width: 1.5 }
 .descent.traced { stroke: var(--primary); stroke-width: 2.5 }
 .relative { cursor: pointer }
 .relative:focus:not(:focus-visible) { outline: none }

@@ -1,31 +1,28 @@
 // Every dog there has been, with a line from each of its parents.
 import extra/zoomable { Zoomable }
 import ../art/figure { Figure }
-import ../art/pedigree { pedigree }
+import ../art/pedigree { Line, Spot, half_height, half_width, pedigree }
 import ../art/pose { Pose, shape_of }
 import ../game
 import ../rules/dog { Dog, DogId }
 
-const half_width = 62.0
+const corner_radius = 10
 
 pub view FamilyTree(selected: DogId, on.select: DogId) {
   live tree = pedigree(game.dogs)
+  live bounds = @tree.bounds()
+
+  fn is_traced(line: Line) -> Bool { selected == line.parent or selected == line.puppy }
 
   <Zoomable label="Family tree" class="tree" most={4.0}>
     // The strip along the bottom is for the zoom buttons.
-    <svg viewBox="0 -8 {@tree.width} {@tree.height * 1.12 + 8.0}">
-      for id, dog in game.dogs key id {
-        parents = dog.parents else continue
-        for parent in [parents.first, parents.second] {
-          <path
-            class="descent"
-            class.traced={selected == id or selected == parent}
-            d={curve(@tree.spots[parent], @tree.spots[id])}
-          />
-        }
+    <svg viewBox="{@bounds.left} {@bounds.top} {@bounds.width} {F64(@bounds.height) * 1.12}">
+      // The traced lines go on top of those that they run with.
+      for line in @tree.lines.sorted_by(line => is_traced(line)) key (line.parent, line.puppy) {
+        <path class="descent" class.traced={is_traced(line)} d={path_of(line, @tree.spots)}/>
       }
       for id, dog in game.dogs key id {
-        (x, y) = @tree.spots[id]
+        Spot { x, y } = @tree.spots[id]
         <g
           class="relative"
           class.placed={dog.is_placed()}
@@ -48,7 +45,7 @@ view Likeness(dog: Dog) {
   live shape = shape_of(dog.body())
   live scale = min(0.9, min(54.0 / @shape.height(), 100.0 / @shape.length()))
 
-  <rect x={-half_width} y="-38" width={2.0 * half_width} height="76" rx="10"/>
+  <rect x={-half_width} y={-half_height} width={2 * half_width} height={2 * half_height} rx="10"/>
   <g transform="translate(0 20) scale({@scale})">
     <Figure
       shape={@shape}
@@ -62,7 +59,13 @@ view Likeness(dog: Dog) {
   }
 }
 
-fn curve(from: (F64, F64), to: (F64, F64)) -> Text {
-  middle = (from.0 + to.0) / 2.0
-  "M {from.0 + half_width} {from.1} C {middle} {from.1} {middle} {to.1} {to.0 - half_width} {to.1}"
+// The corners are round, so that a line that joins another can be told from one that crosses it.
+fn path_of(line: Line, spots: [Spot]) -> Text {
+  (from, to, turn) = (spots[line.parent], spots[line.puppy], line.turn)
+  bend = ((to.y - from.y) / 2).clamp(-corner_radius, corner_radius)
+  [
+    "M {from.x + half_width} {from.y} H {turn - corner_radius}",
+    "Q {turn} {from.y} {turn} {from.y + bend} V {to.y - bend}",
+    "Q {turn} {to.y} {turn + corner_radius} {to.y} H {to.x - half_width}",
+  ].join(" ")
 }
