@@ -121,8 +121,9 @@ test "Bolster's lines lead to Trestle and Mop, and touch neither Pip nor Button"
   expect stories(tab, only_marked: true) == ["Bolster > Mop", "Bolster > Trestle"]
 }
 
-fn record_of(kennel: Kennel) -> BrowserTab {
+pub fn record_of(kennel: Kennel, window: (Int, Int) = (1280, 800)) -> BrowserTab {
   tab = open_tab("/")
+  tab.resize(window.0, window.1)
   tab.store(:unsent, "kennel", json.encode(kennel))
   tab.click("Family record")
   tab

@@ -1,4 +1,6 @@
-import test_tabs { css, open_tab }
+import test_tabs { BoundingBox, BrowserTab, css, open_tab, wait }
+import ../rules/families { family_of_48 }
+import ./family_tree { record_of }
 
 with test_tabs
 
@@ -47,4 +49,36 @@ test "the register lists every dog, and a sorted row opens the right page" {
     == ["Pip", "Button", "Marigold", "Spindle", "Bolster", "Duchess"]
   tab.click("Spindle")
   expect tab.texts(css(".page h2")) == ["Spindle"]
+}
+
+// The names are 13 units high, on cards that are 124 wide.
+fn name_size(tab: BrowserTab) -> F64 {
+  cards = tab.bounding_boxes(css(".relative > rect")).map(box => box.width * 13.0 / 124.0)
+  names = tab.bounding_boxes(css(".relative > text")).map(box => box.height)
+  (cards + names).min() else panic("the tree has dogs")
+}
+
+// Counts the dogs that are wholly in the frame, and clear of its buttons.
+fn count_in_sight(tab: BrowserTab, selector: Str) -> Int {
+  frame = tab.bounding_box(css(".zoomable-frame"))
+  buttons = tab.bounding_boxes(css(".tree button"))
+  tab.bounding_boxes(css(selector))
+    .count(box => is_inside(box, frame) and not buttons.any(button => button.overlaps(box)))
+}
+
+fn is_inside(box: BoundingBox, frame: BoundingBox) -> Bool {
+  frame.x <= box.x <= frame.x + frame.width - box.width
+    and frame.y <= box.y <= frame.y + frame.height - box.height
+}
+
+test "a record of 48 dogs opens on the chosen one, with names that can be read" {
+  set_time_limit(2m)
+  tab = record_of(family_of_48(), window: (each(1280, 390, 320), 800))
+  expect name_size(tab) >= 11.0 and count_in_sight(tab, ".relative.traced") == 1
+  tab.click("Marigold")
+  expect tab.texts(css(".relative.traced")) == ["Marigold"]
+  expect name_size(tab) >= 11.0 and count_in_sight(tab, ".relative.traced") == 1
+  tab.click("Show all")
+  wait(1s)
+  expect count_in_sight(tab, ".relative") == 48
 }
