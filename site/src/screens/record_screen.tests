@@ -1,5 +1,6 @@
+import json
 import test_tabs { BoundingBox, BrowserTab, css, open_tab, wait }
-import ../rules/families { family_of_48 }
+import ../rules/families { family_of_48, random_family }
 import ./family_tree { record_of }
 
 with test_tabs
@@ -71,14 +72,96 @@ fn is_inside(box: BoundingBox, frame: BoundingBox) -> Bool {
     and frame.y <= box.y <= frame.y + frame.height - box.height
 }
 
+fn expect_a_clear_view(tab: BrowserTab) {
+  expect name_size(tab) >= 11.0 and count_in_sight(tab, ".relative.traced") == 1
+  expect not tab.overflows_horizontally(css("html"))
+}
+
 test "a record of 48 dogs opens on the chosen one, with names that can be read" {
   set_time_limit(2m)
   tab = record_of(family_of_48(), window: (each(1280, 390, 320), 800))
-  expect name_size(tab) >= 11.0 and count_in_sight(tab, ".relative.traced") == 1
+  expect_a_clear_view(tab)
   tab.click("Marigold")
   expect tab.texts(css(".relative.traced")) == ["Marigold"]
-  expect name_size(tab) >= 11.0 and count_in_sight(tab, ".relative.traced") == 1
+  expect_a_clear_view(tab)
   tab.click("Show all")
   wait(1s)
   expect count_in_sight(tab, ".relative") == 48
+}
+
+test "any family can be read in any window, and the table brings back a dog that's out of sight" {
+  set_time_limit(3m)
+  kennel = random_family(each(6, 22, 120), 1)
+  tab = record_of(kennel, window: each((320, 568), (740, 360), (900, 700), (1920, 1080)))
+  expect_a_clear_view(tab)
+  for name in ["Spindle", "Pip", "Pip"] {
+    for key in ["+", "+", "+", "right", "right", "down"] {
+      tab.press_in(css(".zoomable-frame"), key)
+    }
+
+    tab.click(name)
+    expect_a_clear_view(tab)
+  }
+
+  tab.click("Show all")
+  wait(1s)
+  expect count_in_sight(tab, ".relative") == kennel.dogs.size
+}
+
+test "the tree can still be read when the window narrows, or another tab has bred more dogs" {
+  set_time_limit(2m)
+  tab = record_of(random_family(8, 1))
+  tab.store(:unsent, "kennel", json.encode(random_family(30, 1)))
+  wait(1s)
+  expect_a_clear_view(tab)
+  tab.resize(320, 568)
+  wait(1s)
+  expect_a_clear_view(tab)
+}
+
+test "the keyboard reaches every dog, and each is in sight while it has the focus" {
+  set_time_limit(3m)
+  (kennel, window) = (random_family(20, 1), each((320, 568), (740, 360)))
+  tab = record_of(kennel, window: window)
+  tab.focus(css(".zoomable-frame"))
+  for id, dog in kennel.dogs {
+    tab.press("tab")
+    (focus, bar) = (tab.bounding_box(css(":focus")), tab.bounding_box(css(".bar")))
+    expect count_in_sight(tab, ".relative:focus") == 1
+    expect bar.y + bar.height <= focus.y and (focus.y + focus.height).floor() <= F64(window.1)
+    tab.press(["enter", "space"][id % 2])
+    expect tab.texts(css(".page h2")) == [dog.name]
+  }
+}
+
+test "a mouse or a finger can drag the tree to a far dog, and choose it" {
+  set_time_limit(3m)
+  (tab, is_touch) = (record_of(family_of_48(), window: (390, 800)), each(false, true))
+  frame = css(".zoomable-frame")
+  for name in ["Marigold", "Viaduct", "Dumpling", "Noodle 2"] {
+    dog = "{name} in the tree"
+    for _ in 0..20 {
+      (box, edge) = (tab.bounding_box(dog), tab.bounding_box(frame))
+      if is_inside(box, edge) { break }
+      x = 150.0 + (edge.x + 100.0 - box.x).clamp(-140.0, 200.0)
+      y = 150.0 + (edge.y + 100.0 - box.y).clamp(-200.0, 200.0)
+      if is_touch {
+        tab.finger_down(frame, 150.0, 150.0)
+        tab.finger_move(frame, x, y)
+        wait(300ms)
+        tab.finger_up()
+      } else {
+        tab.point_at(frame, 150.0, 150.0)
+        tab.pointer_down()
+        tab.point_at(frame, x, y)
+        wait(300ms)
+        tab.pointer_up()
+      }
+    }
+
+    expect is_inside(tab.bounding_box(dog), tab.bounding_box(frame))
+    if is_touch { tab.tap(dog) } else { tab.click(dog) }
+    expect tab.texts(css(".page h2")) == [name]
+    expect_a_clear_view(tab)
+  }
 }
