@@ -10,8 +10,9 @@ const row_height = 84
 const litter_gap = 20
 const line_gap = 14
 
-// A line turns no nearer than this to the middle of a column, which leaves room for a long name.
-const column_margin = 98
+// A line passes no nearer than this to a dog's middle. A long name can be wider than its card.
+pub const column_margin = 98
+pub const row_margin = half_height + line_gap
 
 pub data Spot { x: Int, y: Int }
 
@@ -88,7 +89,7 @@ fn clearance(a: Rank, b: Rank) -> Int {
   }
 
   (left, right) = if a.column < b.column { (a, b) } else { (b, a) }
-  if left.reach > right.column { return half_height + line_gap }
+  if left.reach > right.column { return row_margin }
   if left.reach == right.column { line_gap } else { 0 }
 }
 
@@ -125,8 +126,8 @@ pub data Bounds { left: Int, top: Int, width: Int, height: Int }
 
 pub fn Pedigree.bounds(self) -> Bounds {
   (xs, ys) = (@spots.map(spot => spot.x), @spots.map(spot => spot.y))
-  top = (ys.min() else 0) - half_height - line_gap
-  bottom = (ys.max() else 0) + half_height + line_gap
+  top = (ys.min() else 0) - row_margin
+  bottom = (ys.max() else 0) + row_margin
   Bounds {
     left: -column_margin,
     top,

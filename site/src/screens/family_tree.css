@@ -1,5 +1,9 @@
-.tree { overflow: hidden; border: 1px solid var(--rule); border-radius: 16px; background: var(--muted) }
-svg { display: block; width: 100% }
+/* The frame leaves some of the window to scroll the page by. Its buttons have a strip below it. */
+.tree { height: clamp(13rem, min(100svh - 14rem, 110vw), 35rem); padding-bottom: 3rem; overflow: clip; border: 1px solid var(--rule); border-radius: 16px; background: var(--muted) }
+.tree :global(.zoomable-buttons) { top: calc(100% + 1.5rem); bottom: auto; translate: 0 -50% }
+.tree :global(.zoomable-frame) { border-radius: 15px 15px 0 0; box-shadow: 0 1px var(--rule) }
+.tree :global(.zoomable-fit) { width: fit-content; margin-inline: auto }
+svg { display: block }
 
 /* A whole family of wagging tails would keep the browser busy. */
 svg :global(.tail), svg :global(.eye) { animation: none }

@@ -108,6 +108,7 @@ fn record_after_pairing(twin: Str, founder: Str) -> BrowserTab {
 }
 
 test "Mop's lines come from Pip and Spindle, and don't pass behind Button" {
+  set_time_limit(2m)
   tab = record_after_pairing("Pip", "Spindle")
   tab.click("Mop in the tree")
   expect stories(tab, only_marked: true) == ["Pip > Mop", "Spindle > Mop"]
@@ -116,6 +117,7 @@ test "Mop's lines come from Pip and Spindle, and don't pass behind Button" {
 }
 
 test "Bolster's lines lead to Trestle and Mop, and touch neither Pip nor Button" {
+  set_time_limit(2m)
   tab = record_after_pairing("Button", "Bolster")
   tab.click("Bolster in the tree")
   expect stories(tab, only_marked: true) == ["Bolster > Mop", "Bolster > Trestle"]

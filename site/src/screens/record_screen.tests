@@ -165,3 +165,14 @@ test "a mouse or a finger can drag the tree to a far dog, and choose it" {
     expect_a_clear_view(tab)
   }
 }
+
+test "the tree stays as it was zoomed when a month passes, or a dog that's in sight is chosen" {
+  set_time_limit(2m)
+  tab = record_of(random_family(22, 1), window: (390, 800))
+  tab.click("Show all")
+  wait(1s)
+  for step in ["Next month", "Pip in the tree", "Marigold"] {
+    tab.click(step)
+    expect count_in_sight(tab, ".relative") == 22
+  }
+}
