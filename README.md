@@ -27,12 +27,13 @@ The kennel is saved in the browser, where it's shared by the tabs and outlasts a
 
 ### Proved
 
-These are proved in site/src/rules. The first four are the spec's.
+These are proved in site/src/rules, and the tree's in art/pedigree.stet. The first four are the spec's.
 
 - **A household accepts a dog only if its actual measurements pass every listed doorway, step and reach.** A placed dog is grown, and its real body passes its home's whole list. A resident's list is always their row of the table in residents.stet, and a newcomer's is a doorway, a step and a reach. A grown, comfortable dog in the kennel that passes a waiting household's list is never refused.
 - **Each growth gene comes from one of the two parents,** and a litter's parents are the two dogs that were paired. Both twins get each picked gene from the parent that it was picked from. Only the four founders have no parents on record.
 - **No bone shrinks with age.** At every age, each is at least as long as at any earlier one, and no month of a dog's history is ever rewritten.
 - **Dogs already placed stay in the family record.** No move removes a dog, or changes a placed one.
+- **The tree's layout has a card for every dog, joined to both its parents and no others.** No cards overlap, and each line keeps a gap from every card but the two that it joins. Two lines run together only from one parent or to one litter. Drawing that layout, with its rounded corners and its marked lines, is only tested.
 - **A household gets one dog.** It stops waiting once it has it, and never comes back. A resident doesn't leave before then.
 - **A month gives each puppy exactly one month's growth,** in the parts that are due at its own age. It grows by the meal that's served if its bed and ramp fit its real body, and by a light one otherwise. A grown dog doesn't change.
 - **Two dogs can be paired just when** both are grown, each either has a home or is measured and comfortable, no more than three genes are picked, two of the eight beds are free, and they aren't close kin. That means the same dog, a parent and its puppy, or two that share even one parent.
@@ -60,6 +61,7 @@ This makes the tables of meals and residents part of the saved format. Changing 
 - That the game can be finished, which a test does by playing it, and that every odd dog gets a newcomer in the end.
 - That games of random moves don't panic, and that their saves read back the same, as does one from the game's first version.
 - That a visit's animation agrees with its verdict. For generated dogs, tests find where the paws, head, ears, nose or rump are at each kind of hurdle. At the water, the walker's hand, the nettles and the dust, they also measure one dog against the prop in Chromium, at an exact fit and a centimetre out.
+- That the tree opens with names of at least 11 px, that the chosen dog is in the frame and clear of the buttons, and that a mouse, a finger and the keys can reach far dogs. The tests use 6 to 120 dogs, and windows from 320 to 1920 px wide.
 - The rest of what the page shows: figures, growth charts, odds and the record. Most of the artwork has only been looked at.
 - Saving, two tabs at once, and fitting a phone. Surviving a crash rests on Stet's storage, and was tried by hand.
 - That the keyboard's focus stays clear of the top bar, and that the button which places a dog never appears where *Skip* or *Close* was.

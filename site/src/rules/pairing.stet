@@ -45,7 +45,7 @@ pub fn why_not_a_parent(dog: Dog) -> Unready? {
   none
 }
 
-spec fn is_puppy_of(dog: Dog, parent: DogId) -> Bool {
+pub spec fn is_puppy_of(dog: Dog, parent: DogId) -> Bool {
   dog.parents is some(parents) and (parents.first == parent or parents.second == parent)
 }
 
