@@ -1,5 +1,5 @@
 import random
-import test_tabs { css, open_tab }
+import test_tabs { BrowserTab, css, open_tab }
 
 with test_tabs
 
@@ -62,4 +62,64 @@ test "an edit ends with the name that's in the field, or the old one if that's b
     if rng.below(2) == 0 { tab.reload() } else { tab.click("Measure") }
     expect tab.value("Name") == name and tab.texts(css(".boarder .name"))[5] == "Button"
   }
+}
+
+// Types over the name, a key at a time.
+fn spell(tab: BrowserTab, name: Str) {
+  tab.type("Name", name.first_bytes(1))
+  for letter in name[1..].chars {
+    tab.press(if letter == ' ' { "space" } else { "{letter}" })
+  }
+}
+
+fn rename(tab: BrowserTab, dog: Str, name: Str) {
+  tab.click(dog)
+  spell(tab, name)
+  tab.click("Measure")
+}
+
+fn names_in_yard(tab: BrowserTab) -> List<Text> { tab.texts(css(".boarder .name")) }
+
+fn objection(tab: BrowserTab) -> Text { tab.texts(css(".name-taken")).join("") }
+
+test "a second Rex is refused, and a name that's been given up is free again" {
+  tab = open_tab("/")
+  rename(tab, "Marigold", "Rex")
+  tab.click("Spindle")
+  spell(tab, " rex ")
+  expect objection(tab) == "There’s already a Rex in the family record."
+  if each(true, false) { tab.reload() } else { tab.click("Measure") }
+  expect names_in_yard(tab)[..4] == ["Rex", "Bolster", "Duchess", "Spindle"]
+    and objection(tab) == ""
+
+  rename(tab, "Rex", "REX")
+  rename(tab, "Spindle", "Marigold")
+  expect names_in_yard(tab)[..4] == ["REX", "Bolster", "Duchess", "Marigold"]
+}
+
+test "the player can type on past a name that's taken, and a placed dog's name stays taken" {
+  tab = open_tab("/")
+  tab.click("Button")
+  spell(tab, "Pip")
+  expect objection(tab) == "There’s already a Pip in the family record."
+  tab.press("p")
+  expect objection(tab) == ""
+  tab.press("a")
+  for step in ["Town", "Bolster", "Visit Captain Okafor", "Skip"] { tab.click(step) }
+  for step in ["Let Bolster stay", "Kennel", "Duchess"] { tab.click(step) }
+  spell(tab, "Bolster")
+  expect objection(tab) == "There’s already a Bolster in the family record."
+  expect names_in_yard(tab) == ["Marigold", "Duchess", "Spindle", "Pip", "Pippa"]
+}
+
+test "a newborn doesn't get a name that another dog has in other capitals" {
+  tab = open_tab("/")
+  rename(tab, "Pip", "trestle")
+  tab.click("Pairing")
+  for step in ["Marigold", "Spindle"] {
+    if tab.attribute(step, "aria-pressed") != "true" { tab.click(step) }
+  }
+
+  for step in ["Pair them", "Kennel"] { tab.click(step) }
+  expect names_in_yard(tab)[4..] == ["trestle", "Button", "Mop", "Noodle"]
 }
