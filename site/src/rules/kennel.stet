@@ -1,6 +1,7 @@
 // The whole game: every dog there has been, the households that are waiting, and the date.
 import json { Json }
 import random { Rng }
+import unicode { name_key }
 import ./dog { Chore, Dog, DogId, Parents, is_a_month_older, is_moved_in, is_tended }
 import ./founders { first_dogs, founder_count, founders_born }
 import ./genes { inherit }
@@ -80,6 +81,16 @@ pub type Kennel {
   claim every method {
     every household in old @waiting {
       if household.who is :resident(_) { @has_met(household.who) }
+    }
+  }
+  // No dog is given a name that another has. This is a rule about changes, since an older save may
+  // have two dogs of one name, and still has to be read.
+  claim every method {
+    every id in 0..@dogs.size {
+      (id < old @dogs.size and name_key(@dogs[id].name) == name_key(old @dogs[id].name))
+        or every other in 0..@dogs.size {
+          other == id or name_key(@dogs[other].name) != name_key(@dogs[id].name)
+        }
     }
   }
   // Whatever is done, no dog leaves the record or has its past rewritten, no bone shrinks, and a
