@@ -10,7 +10,8 @@ It's written in Stet, and drawn in HTML and SVG. Stet's pages are experimental, 
 
 ## How to play
 
-- **Kennel.** Press *Next month* and watch the puppies grow. Meals affect only the parts that are growing that month. Measuring updates your figures, and shows which genes a puppy got. A dog whose bed or ramp is the wrong size eats lightly, and can't visit or be paired. A dog can be renamed until it has a home, and keeps its old name if you leave the field blank.
+- **Kennel.** Press *Next month* and watch the puppies grow. Meals affect only the parts that are growing that month. Measuring updates your figures, and shows which genes a puppy got. A dog whose bed or ramp is the wrong size eats lightly, and can't visit or be paired.
+- **Names.** A dog can be renamed until it has a home. It can't take a name that another dog in the record has, whatever the capitals or the spaces at the ends. While the field is blank or holds such a name, the dog has the one from before the edit, unless another tab has given that away meanwhile, when it keeps the last free one that was typed. Two dogs that share a name in an older save may keep it, with no message, and change its capitals. A new name for one of those is saved when you press Enter or leave the field or the page, and for other dogs at each key.
 - **Pairing.** Choose two grown, measured dogs, and pick the parent for up to three of the eight genes. Chance decides the rest. Twins arrive at once, if two of the eight beds are free. Close kin can't be paired, but dogs that have homes can, so no gene is ever lost.
 - **Town.** Compare a dog with each household's list, and take it on a trial visit. Each month a newcomer arrives for one grown dog that nobody suits. Newcomers don't count toward the twelve, and leave when no dog in the kennel suits them.
 - **Family record.** It has every dog, with its parents, its growth and its home. In the tree, a line touches only the parent and the puppy that it joins. Lines may cross, but run together only from one parent or to one litter. Choosing a dog marks the lines to its parents and its puppies. The tree opens on the chosen dog, with names of at least 11 px, and does so again if its frame or its own size changes. Drag it or use the arrow keys, and zoom out to see everyone. It moves to any dog that's chosen or tabbed to.
@@ -34,6 +35,7 @@ These are proved in site/src/rules, and the tree's in art/pedigree.stet. The fir
 - **No bone shrinks with age.** At every age, each is at least as long as at any earlier one, and no month of a dog's history is ever rewritten.
 - **Dogs already placed stay in the family record.** No move removes a dog, or changes a placed one.
 - **The tree's layout has a card for every dog, joined to both its parents and no others.** No cards overlap, and each line keeps a gap from every card but the two that it joins. Two lines run together only from one parent or to one litter. Drawing that layout, with its rounded corners and its marked lines, is only tested.
+- **No renaming, birth or other move gives a dog a name that another has.** A dog in the kennel always gets the name that's typed, trimmed, if that's free or its own, and isn't blank. Stet's `unicode.name_key` decides which names count as the same. That the field remembers the old name, and that a second tab's edit is tried on the newest save, is only tested.
 - **A household gets one dog.** It stops waiting once it has it, and never comes back. A resident doesn't leave before then.
 - **A month gives each puppy exactly one month's growth,** in the parts that are due at its own age. It grows by the meal that's served if its bed and ramp fit its real body, and by a light one otherwise. A grown dog doesn't change.
 - **Two dogs can be paired just when** both are grown, each either has a home or is measured and comfortable, no more than three genes are picked, two of the eight beds are free, and they aren't close kin. That means the same dog, a parent and its puppy, or two that share even one parent.
@@ -59,7 +61,7 @@ This makes the tables of meals and residents part of the saved format. Changing 
 
 - That genes which aren't picked are a fair toss for each twin, and that the odds on the pairing screen match real litters.
 - That the game can be finished, which a test does by playing it, and that every odd dog gets a newcomer in the end.
-- That games of random moves don't panic, and that their saves read back the same, as does one from the game's first version.
+- That games of random moves don't panic, and that their saves read back the same, as does one from the game's first version. That a save with two dogs of one name loads and plays on.
 - That a visit's animation agrees with its verdict. For generated dogs, tests find where the paws, head, ears, nose or rump are at each kind of hurdle. At the water, the walker's hand, the nettles and the dust, they also measure one dog against the prop in Chromium, at an exact fit and a centimetre out.
 - That the tree opens with names of at least 11 px, that the chosen dog is in the frame and clear of the buttons, and that a mouse, a finger and the keys can reach far dogs. The tests use 6 to 120 dogs, and windows from 320 to 1920 px wide.
 - The rest of what the page shows: figures, growth charts, odds and the record. Most of the artwork has only been looked at.

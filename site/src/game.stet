@@ -63,6 +63,8 @@ pub action pass_month() {
 
 pub fn tend(id: DogId, chore: Chore) { _ = play(:tend(id, chore)) }
 
+pub fn edit_name(id: DogId, typed: Str, old_name: Str) { _ = play(:edit_name(id, typed, old_name)) }
+
 // Returns the elder twin.
 pub fn pair(first: DogId, second: DogId, picks: Picks) -> DogId? {
   if play(:pair(first, second, picks, new_seed())) { @dogs.size - litter_size } else { none }

@@ -125,11 +125,13 @@ spec fn differ_only_at(id: DogId, was: [Dog], now: [Dog]) -> Bool {
 pub type Move =
   | pass_month(seed: Int)
   | tend(id: DogId, chore: Chore)
+  | edit_name(id: DogId, typed: Text, old_name: Text)
   | pair(first: DogId, second: DogId, picks: Picks, seed: Int)
   | place(id: DogId, who: Who)
 
 pub table Refusal | text: Str {
   not_here        | "That dog isn’t in the kennel."
+  name_taken      | "Another dog has been given that name."
   not_ready       | "Both parents have to be grown, measured and comfortable."
   close_kin       | "Those two are too closely related."
   too_many_picks  | "Only three genes can be picked."
@@ -179,6 +181,29 @@ pub fn Kennel.descent(self, id: DogId) -> Text {
   "{@dogs[parents.first].name} × {@dogs[parents.second].name}"
 }
 
+// Another dog that has this name, whatever its capitals and the spaces at its ends.
+pub fn Kennel.namesake(self, id: DogId, name: Str) -> DogId? {
+  claim match result {
+    some(other) =>
+      other < @dogs.size and other != id and name_key(@dogs[other].name) == name_key(name)
+    none => every other, dog in @dogs { other == id or name_key(dog.name) != name_key(name) }
+  }
+
+  wanted = name_key(name)
+  for other, dog in @dogs {
+    if other != id and name_key(dog.name) == wanted { return other }
+  }
+
+  none
+}
+
+// The dog on whose account this name is refused. A dog's own never is, even if it shares it.
+pub fn Kennel.rival_for(self, id: DogId, name: Str) -> DogId? {
+  claim @dogs[id].is_placed() or (result is none) == @may_be_called(id, name)
+
+  if name_key(name) == name_key(@dogs[id].name) { none } else { @namesake(id, name) }
+}
+
 // `stamp` is that of the kennel that the player was looking at.
 pub fn Kennel.play(edit self, move: Move, stamp: Int?) {
   // A move that was meant for one kennel is never made in another.
@@ -188,20 +213,46 @@ pub fn Kennel.play(edit self, move: Move, stamp: Int?) {
   match move {
     :pass_month(seed) => @pass_month(seed)
     :tend(id, chore) => @tend(id, chore)
+    :edit_name(id, typed, old_name) => @edit_name(id, typed, old_name)
     :pair(first, second, picks, seed) => @pair(first, second, picks, seed)
     :place(id, who) => @place(id, who)
   }
 }
 
 pub fn Kennel.tend(edit self, id: DogId, chore: Chore) {
-  claim succeeds == ((old @dogs).get(id) is some(dog) and not dog.is_placed())
+  claim succeeds
+    == ((old @dogs).get(id) is some(dog)
+      and not dog.is_placed()
+      and if chore is :rename(name) { old @may_be_called(id, name) })
   claim if fails { identical(self, old self) } else { is_tended(old @dogs[id], @dogs[id], chore) }
 
   // No other dog changes, and nor does the town or the date.
   claim differ_only_at(id, old @dogs, @dogs) and @waiting == old @waiting and @month == old @month
 
   if id >= @dogs.size or @dogs[id].is_placed() { fail Refusal.not_here }
+  if chore is :rename(name) and @rival_for(id, name) is not none { fail Refusal.name_taken }
   @dogs[id].tend(chore)
+}
+
+// The dog is in the kennel, and the name is its own or nobody's.
+spec fn Kennel.may_be_called(self, id: DogId, name: Str) -> Bool {
+  id < @dogs.size
+    and not @dogs[id].is_placed()
+    and (name_key(name) == name_key(@dogs[id].name)
+      or every dog in @dogs { name_key(dog.name) != name_key(name) })
+}
+
+// If what's typed is blank or taken, the dog goes back to the name that it had before the edit.
+pub fn Kennel.edit_name(edit self, id: DogId, typed: Str, old_name: Str) {
+  spec wanted = unicode.trim(typed)
+  spec is_granted = not wanted.is_empty() and old @may_be_called(id, wanted)
+  claim if is_granted { succeeds and @dogs[id].name == wanted }
+  claim if fails { identical(self, old self) } else { is_granted or @dogs[id].name == old_name }
+
+  if id >= @dogs.size { fail Refusal.not_here }
+  name = unicode.trim(typed)
+  is_usable = not name.is_empty() and @rival_for(id, name) is none
+  @tend(id, :rename(if is_usable { name } else { old_name }))
 }
 
 spec fn needs_a_home(dog: Dog) -> Bool { dog.is_grown() and dog.home is none }

@@ -1,6 +1,7 @@
 // A dog's coat and name, which have no bearing on how it grows.
 import json { Json }
 import random { Rng }
+import unicode { name_key }
 
 pub type Coat = ginger | chocolate | cream | slate | honey | russet | snow | lilac
 pub type Marking = plain | spots | saddle | socks
@@ -30,14 +31,18 @@ const names: List<Text> = """
 // The first name in the list that's free. Once they've all been used, they come round with a
 // number.
 pub fn fresh_name(taken: [Text]) -> Text {
+  claim every other in taken { name_key(other) != name_key(result) }
+
+  keys = taken.map(name => name_key(name))
   var turn = 0
   loop {
     (name, round) = (names[turn % names.size], turn / names.size + 1)
     candidate = if round == 1 { name } else { "{name} {round}" }
-    if not taken.has(candidate) { return candidate }
+    if not keys.has(name_key(candidate)) { return candidate }
     turn += 1
   }
 }
 
 expect fresh_name(["Trestle", "Noodle"]) == "Mop"
+expect fresh_name(["trestle", " MOP "]) == "Noodle"
 expect fresh_name(names) == "Trestle 2"

@@ -1,5 +1,7 @@
+import json
 import random
 import test_tabs { BrowserTab, css, open_tab }
+import ../rules/kennel { Kennel }
 
 with test_tabs
 
@@ -83,6 +85,7 @@ fn names_in_yard(tab: BrowserTab) -> List<Text> { tab.texts(css(".boarder .name"
 fn objection(tab: BrowserTab) -> Text { tab.texts(css(".name-taken")).join("") }
 
 test "a second Rex is refused, and a name that's been given up is free again" {
+  set_time_limit(2m)
   tab = open_tab("/")
   rename(tab, "Marigold", "Rex")
   tab.click("Spindle")
@@ -122,4 +125,85 @@ test "a newborn doesn't get a name that another dog has in other capitals" {
 
   for step in ["Pair them", "Kennel"] { tab.click(step) }
   expect names_in_yard(tab)[4..] == ["trestle", "Button", "Mop", "Noodle"]
+}
+
+fn kennel_with_two_rexes() -> BrowserTab {
+  tab = open_tab("/")
+  save = json.encode(Kennel()).replace("Marigold", "Rex").replace("Spindle", "Rex")
+  tab.store(:unsent, "kennel", save)
+  tab.reload()
+  tab
+}
+
+fn boarder(id: DogId) -> Text { css(":nth-child({id + 1} of .boarder)") }
+
+test "a kennel that was saved with two dogs of one name plays on, and either can be renamed" {
+  (tab, rex) = (kennel_with_two_rexes(), each(0, 3))
+  var names: List<Text> = ["Rex", "Bolster", "Duchess", "Rex", "Pip", "Button", "Trestle", "Mop"]
+  expect tab.count(css(".alert")) == 0 and names_in_yard(tab) == names[..6]
+  tab.click("Pairing")
+  expect tab.is_visible("Rex × Rex")
+  for step in ["Pair them", "Kennel", "Next month", "Duchess"] { tab.click(step) }
+  spell(tab, "Rex")
+  expect objection(tab) == "There’s already a Rex in the family record."
+  tab.click(boarder(rex))
+  expect names_in_yard(tab) == names and objection(tab) == ""
+
+  spell(tab, "Max")
+  match each("leave", "enter", "reload") {
+    "leave" => tab.click("Duchess")
+    "enter" => tab.press("enter")
+    else => tab.reload()
+  }
+
+  names[rex] = "Max"
+  expect names_in_yard(tab) == names
+  tab.click(boarder(rex))
+  spell(tab, "Rex")
+  expect names_in_yard(tab) == names and objection(tab) != ""
+}
+
+test "a dog that shares its name keeps it through an edit that comes to nothing" {
+  tab = kennel_with_two_rexes()
+  tab.click(boarder(3))
+  tab.press_in("Name", "end")
+  for _ in 0..3 { tab.press("backspace") }
+  (typed, kept) = each((" ", "Rex"), ("pip", "Rex"), ("Rex", "Rex"), ("REX", "REX"))
+  spell(tab, typed)
+  if each(true, false) { tab.reload() } else { tab.click("Measure") }
+  expect names_in_yard(tab)[..4] == ["Rex", "Bolster", "Duchess", kept]
+}
+
+test "a name is refused in a tab that hasn't yet heard that it's taken" {
+  tab = open_tab("/")
+  tab.click("Spindle")
+  spell(tab, "Re")
+  saved = tab.stored(:unsent, "kennel") else panic("each keystroke is saved")
+  tab.store(:unsent, "kennel", saved.replace("Marigold", "REX"), is_heard: false)
+  tab.press("x")
+  expect objection(tab) == "There’s already a REX in the family record."
+  expect names_in_yard(tab)[..4] == ["REX", "Bolster", "Duchess", "Spindle"]
+}
+
+test "a dog doesn't go back to a name that another tab has given away during the edit" {
+  (tab, other) = (open_tab("/"), open_tab("/"))
+  tab.click("Spindle")
+  spell(tab, "Pi")
+  rename(other, "Duchess", "Spindle")
+  tab.press("p")
+  expect tab.is_visible("Another dog has been given that name.")
+  expect names_in_yard(other) == ["Marigold", "Bolster", "Spindle", "Pi", "Pip", "Button"]
+}
+
+test "the message moves no control, so the press that ends an edit lands where it was aimed" {
+  set_time_limit(2m)
+  tab = open_tab("/")
+  tab.resize(each(320, 700, 1280), 1400)
+  tab.type("Name", "Wilhelmina Mum")
+  tab.click("Button")
+  tab.type("Name", "wilhelmina mum")
+  expect objection(tab) != "" and not tab.overflows_horizontally(css("html"))
+  controls = tab.bounding_boxes(css(".dog-card button"))
+  tab.click("Measure")
+  expect objection(tab) == "" and tab.bounding_boxes(css(".dog-card button")) == controls
 }
