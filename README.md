@@ -18,11 +18,11 @@ It's written in Stet, and drawn in HTML and SVG. Stet's pages are experimental, 
 
 The kennel is saved in the browser, where it's shared by the tabs and outlasts a crash. *Start a new kennel* asks first, and then erases the kennel and its record, and ends any visit or half-made pairing in every tab. A save that can't be read, or that fails the checks below, gives way to an older one if there is one, or else to a new kennel, and the page says so.
 
-## Questions for the owner
+## Limits
 
-- **Should a player be able to download and restore a kennel?** Today it's only in the browser, so clearing the site's data loses it. A save that can't be read is kept in storage, but the page has no way to get it back.
-- **Should saves that are edited by hand be policed further?** One with a dog taken off the end of the record is read. So is one that's set to month 2^56, where *Next month* then panics. Play can't lead to either. Refusing them would take a checksum, and a last month for the game.
-- **May two dogs have the same name?** Today they may, and then "start from Rex" doesn't say which parent is meant. The alternative is to refuse a name that's in the record.
+- **A kennel can't be downloaded or restored.** It's only in the browser, so clearing the site's data loses it. A save that can't be read is kept in storage, but the page has no way to get it back.
+- **Saves that are edited by hand get only the checks below.** One with a dog taken off the end of the record is read. So is one that's set to month 2^56, where *Next month* then panics. Play can't lead to either.
+- **Two kennels have no stamp:** a browser's first, and the one that follows a cleared save. So a move that was meant for one of those can be made in the other.
 
 ## The rules that it keeps
 
@@ -41,7 +41,7 @@ These are proved in site/src/rules, and the tree's in art/pedigree.stet. The fir
 - **Two dogs can be paired just when** both are grown, each either has a home or is measured and comfortable, no more than three genes are picked, two of the eight beds are free, and they aren't close kin. That means the same dog, a parent and its puppy, or two that share even one parent.
 - **Tending or placing a dog changes no other dog,** nor its own body. Pairing changes no dog that's already there. A chore, pairing or placing that's refused changes nothing. Refitting a freshly measured dog makes it comfortable.
 - **After each month,** a resident is waiting unless all twelve have their dogs, and every waiting newcomer suits a grown dog in the kennel. Nobody who suits one has left. If a grown dog is left that nobody suits, a newcomer has just arrived for another. A newcomer's home passes the dog that it was made for.
-- **A move that was meant for one kennel is refused by a kennel with another stamp.** Giving each fresh start a random stamp is only tested. A browser's first kennel has none, and nor does the one that follows a cleared save, so those two aren't told apart.
+- **A move that was meant for one kennel is refused by a kennel with another stamp.** Giving each fresh start a random stamp is only tested.
 
 *Start a new kennel* acts only after a yes, and the only other code that writes the save is `play` in game.stet. Those two claims are in app.stet, and rest on Stet's experimental model of pages.
 
