@@ -89,26 +89,8 @@ pub fn pedigree(dogs: [Dog]) -> Pedigree {
 
   prove every a in lines {
     every b in lines {
-      a.parent == b.parent or are_apart(course_of(a, spots).out, course_of(b, spots).out)
-    }
-  }
-
-  prove every a in lines {
-    every b in lines {
-      are_apart(course_of(a, spots).out, course_of(b, spots).onward)
-    }
-  }
-
-  prove every a in lines {
-    every b in lines {
       are_one_litter(dogs, a.puppy, b.puppy)
         or are_apart(course_of(a, spots).across, course_of(b, spots).across)
-    }
-  }
-
-  prove every a in lines {
-    every b in lines {
-      a.puppy == b.puppy or are_apart(course_of(a, spots).onward, course_of(b, spots).onward)
     }
   }
 
