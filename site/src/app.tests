@@ -78,6 +78,24 @@ test "every screen fits a phone" {
   }
 }
 
+test "every screen fits the narrowest phone, even with the widest names" {
+  set_time_limit(2m)
+  tab = open_tab("/")
+  tab.resize(320, 568)
+  for i, name in ["Marigold", "Bolster", "Duchess", "Spindle", "Pip", "Button"] {
+    tab.click(name)
+    tab.type("Name", "M".repeat(i).pad_end(14, fill: 'W'))
+  }
+
+  var too_wide = List<Text>()
+  for screen in ["Family record", "Kennel", "Pairing", "Town"] {
+    tab.click(screen)
+    if tab.overflows_horizontally(css("html")) { too_wide.push(screen) }
+  }
+
+  expect too_wide == []
+}
+
 test "nothing breaks under random use" {
   set_time_limit(5m)
   tab = open_tab("/")
