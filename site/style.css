@@ -29,7 +29,7 @@ html, body { background: var(--paper); color: var(--ink) }
 h1, h2, h3, p, ul, ol, figure { margin: 0 }
 h1, h2, h3 { font-family: var(--font-heading); font-weight: 700 }
 ul, ol { padding: 0; list-style: none }
-h2 { font-size: 1.45rem }
+h2 { font-size: 1.45rem; overflow-wrap: anywhere }
 h3 { font-size: 1.2rem }
 
 .sheet { padding: 1rem 1.2rem; border: 1px solid var(--rule); border-radius: 16px; background: var(--sheet) }
