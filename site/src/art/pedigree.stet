@@ -204,6 +204,7 @@ fn heights(dogs: [Dog], ranks: [Rank]) -> List<Int> {
       some(parents) => (found[parents.first] + found[parents.second] - row_height) / 2
     }
 
+    // This looks below and above by turns, a little further each time.
     var y = wanted
     while not is_free(y, id, found, ranks)
         or (has_twin_below and not is_free(y + row_height, id + 1, found, ranks)) {
