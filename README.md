@@ -10,10 +10,13 @@ It's written in Stet, and drawn in HTML and SVG. Stet's pages are experimental, 
 
 ## How to play
 
-- **Kennel.** Press *Next month* and watch the puppies grow. Meals affect only the parts that are growing that month. Measuring updates your figures, and shows which genes a puppy got. A dog whose bed or ramp is the wrong size eats lightly, and can't visit or be paired.
+- **Kennel.** Press *Next month* and watch the puppies grow. Meals affect only the parts that are growing that month. Measuring updates your figures, and shows which genes a puppy got. A dog whose bed or ramp is the wrong size eats lightly, and can't visit or be paired. *Measure and refit everyone* measures every dog, refits only the uncomfortable ones, and keeps their meals. The advice names a match: a dog with the resident that it's meant for, or else any resident, or else a newcomer. Ties go to the earlier dog, and then the earlier arrival.
+- **Forecast.** A growing puppy's card gives the least and greatest grown length of each bone, if it's kept comfortable on the meals now served, and warns if it's uncomfortable. It goes by the tape and the growth chart alone: each month since the last measurement may have been any meal, and each open gene may be either parent's. A puppy that's meant for somebody, and measured this month, also shows its chance of suiting them on each diet.
+- **Meant for.** Any dog in the kennel can be meant for a waiting resident, which leaves its meals alone. That's saved, and shows on both their cards. It reserves nothing, and ends when the dog gets a home or the resident gets a dog. A move for a resident who has stopped waiting is refused.
 - **Names.** A dog can be renamed until it has a home. It can't take a name that another dog in the record has, whatever the capitals or the spaces at the ends. While the field is blank or holds such a name, the dog has the one from before the edit, unless another tab has given that away meanwhile, when it keeps the last free one that was typed. Two dogs that share a name in an older save may keep it, with no message, and change its capitals. A new name for one of those is saved when you press Enter or leave the field or the page, and for other dogs at each key.
 - **Pairing.** Choose two grown, measured dogs, and pick the parent for up to three of the eight genes. Chance decides the rest. Twins arrive at once, if two of the eight beds are free. Close kin can't be paired, but dogs that have homes can, so no gene is ever lost.
-- **Town.** Compare a dog with each household's list, and take it on a trial visit. Each month a newcomer arrives for one grown dog that nobody suits. Newcomers don't count toward the twelve, and leave when no dog in the kennel suits them.
+- **Breed for.** Choose a waiting resident on Pairing, or from their card in Town, to see the pair's chance at each item on their list. The twins are meant for them, and start on the diet that the odds name, or regular at 0%. Up to three pairs are suggested, whether or not beds are free, by the best odds that three picks can give. If none has a chance, they're the nearest, by the fewest centimetres that a puppy would miss by over the whole list. Ties go by the record's order. Choosing one clears the picks. Like the picks, the resident belongs to one tab and isn't saved. It returns to nobody when they get a dog, or a new kennel starts.
+- **Town.** Compare a dog with each household's list, and take it on a trial visit. A growing puppy shows its forecast for each item, with "will pass", "might pass" or "will fail". Each month a newcomer arrives for one grown dog that nobody suits. Newcomers don't count toward the twelve, and leave when no dog in the kennel suits them.
 - **Family record.** It has every dog, with its parents, its growth and its home. In the tree, a line touches only the parent and the puppy that it joins. Lines may cross, but run together only from one parent or to one litter. Choosing a dog marks the lines to its parents and its puppies. The tree opens on the chosen dog, with names of at least 11 px, and does so again if its frame or its own size changes. Drag it or use the arrow keys, and zoom out to see everyone. It moves to any dog that's chosen or tabbed to.
 
 The kennel is saved in the browser, where it's shared by the tabs and outlasts a crash. *Start a new kennel* asks first, and then erases the kennel and its record, and ends any visit or half-made pairing in every tab. A save that can't be read, or that fails the checks below, gives way to an older one if there is one, or else to a new kennel, and the page says so.
