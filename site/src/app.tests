@@ -167,6 +167,7 @@ test "a tab that has slept through a fresh start makes no move in the new kennel
   steps = each<List<Text>>(
     ["Next month"],
     ["Hearty"],
+    ["Measure and refit everyone"],
     ["Pairing", "Pair them"],
     ["Town", "Bolster", "Visit Captain Okafor", "Skip", "Let Bolster stay"],
   )

@@ -63,6 +63,8 @@ pub action pass_month() {
 
 pub fn tend(id: DogId, chore: Chore) { _ = play(:tend(id, chore)) }
 
+pub fn measure_and_refit() { _ = play(:measure_and_refit) }
+
 pub fn edit_name(id: DogId, typed: Str, old_name: Str) { _ = play(:edit_name(id, typed, old_name)) }
 
 // Returns the elder twin.

@@ -134,6 +134,17 @@ pub fn Dog.tend(edit self, chore: Chore) {
   }
 }
 
+// The dog is measured and comfortable, on the same meals. A bed and ramp that fitted are left alone.
+pub spec fn is_kept_up(was: Dog, now: Dog) -> Bool {
+  now.is_measured()
+    and now.is_comfortable()
+    and now.care.diet == was.care.diet
+    and (if was.is_comfortable() { now.care == was.care } else { true })
+    and now.history == was.history
+    and now.name == was.name
+    and now.home == was.home
+}
+
 // Moving in is dated and brings the dog's figures up to date, but doesn't alter the dog.
 pub spec fn is_moved_in(was: Dog, now: Dog, month: Int) -> Bool {
   now.home?.since == month

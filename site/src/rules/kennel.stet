@@ -2,7 +2,7 @@
 import json { Json }
 import random { Rng }
 import unicode { name_key }
-import ./dog { Chore, Dog, DogId, Parents, is_a_month_older, is_moved_in, is_tended }
+import ./dog { Chore, Dog, DogId, Parents, is_a_month_older, is_kept_up, is_moved_in, is_tended }
 import ./founders { first_dogs, founder_count, founders_born }
 import ./genes { inherit }
 import ./households { Household, Who, home_of, newcomer_for }
@@ -125,6 +125,7 @@ spec fn differ_only_at(id: DogId, was: [Dog], now: [Dog]) -> Bool {
 pub type Move =
   | pass_month(seed: Int)
   | tend(id: DogId, chore: Chore)
+  | measure_and_refit
   | edit_name(id: DogId, typed: Text, old_name: Text)
   | pair(first: DogId, second: DogId, picks: Picks, seed: Int)
   | place(id: DogId, who: Who)
@@ -213,6 +214,7 @@ pub fn Kennel.play(edit self, move: Move, stamp: Int?) {
   match move {
     :pass_month(seed) => @pass_month(seed)
     :tend(id, chore) => @tend(id, chore)
+    :measure_and_refit => @measure_and_refit()
     :edit_name(id, typed, old_name) => @edit_name(id, typed, old_name)
     :pair(first, second, picks, seed) => @pair(first, second, picks, seed)
     :place(id, who) => @place(id, who)
@@ -232,6 +234,19 @@ pub fn Kennel.tend(edit self, id: DogId, chore: Chore) {
   if id >= @dogs.size or @dogs[id].is_placed() { fail Refusal.not_here }
   if chore is :rename(name) and @rival_for(id, name) is not none { fail Refusal.name_taken }
   @dogs[id].tend(chore)
+}
+
+pub fn Kennel.measure_and_refit(edit self) {
+  claim @dogs.size == old @dogs.size and @waiting == old @waiting and @month == old @month
+  claim every id in 0..@dogs.size {
+    old @dogs[id].is_placed() or is_kept_up(old @dogs[id], @dogs[id])
+  }
+
+  for edit dog in @dogs {
+    if dog.is_placed() { continue }
+    dog.tend(:measure)
+    if not dog.is_comfortable() { dog.tend(:refit) }
+  }
 }
 
 // The dog is in the kennel, and the name is its own or nobody's.

@@ -39,3 +39,21 @@ test "the sliders resize the furniture, and a wrong size spoils a puppy's appeti
   tab.click("Measure")
   expect tab.texts(css(".taped"))[0] == "9 cm"
 }
+
+test "measuring and refitting everyone refits only the uncomfortable, and keeps their meals" {
+  tab = open_tab("/")
+  for step in ["Next month", "Duchess", "Hearty"] { tab.click(step) }
+  tab.type("Bed", "20")
+  tab.click("Marigold")
+  tab.type("Bed", "50")
+  tab.click("Measure and refit everyone")
+  expect tab.texts(css(".fit")) == ["50 cm, just right", "45 cm, just right"]
+  tab.click("Duchess")
+  expect tab.texts(css(".fit")) == ["82 cm, just right", "54 cm, just right"]
+  expect tab.attribute("Hearty", "aria-pressed") == "true"
+  for puppy in ["Pip", "Button"] {
+    tab.click(puppy)
+    expect tab.is_visible("Up to date")
+    expect tab.texts(css(".fit")) == ["35 cm, just right", "53 cm, just right"]
+  }
+}

@@ -15,6 +15,9 @@ pub view KennelScreen() {
     >
       <Icon name={icons.ruler}/>"Measure everyone"
     </button>
+    <button disabled={game.boarders.is_empty()} on.click={game.measure_and_refit()}>
+      <Icon name={icons.hammer}/>"Measure and refit everyone"
+    </button>
   </div>
   if navigation.dog is some(id) {
     <DogCard id={id}/>
