@@ -5,6 +5,7 @@ import ./care { Care, care_for }
 import ./genes { Gene, Genes, Part }
 import ./households { Household, Who }
 import ./looks { Looks }
+import ./residents { Resident }
 
 // A dog's id is its place in the family record.
 pub type DogId = Size
@@ -25,6 +26,8 @@ pub type Dog {
   pub readonly measured_at: Size,
   pub readonly care: Care,
   pub readonly home: Home?,
+  // The resident that the breeder has in mind for it. This reserves nothing.
+  pub readonly meant_for: Resident? = none,
 }
   claim @measured_at < @history.size
   // No bone shrinks with age.
@@ -85,6 +88,10 @@ pub fn Dog.lives_with(self, who: Who) -> Bool {
   @home?.household.who == who
 }
 
+pub fn Dog.is_meant_for(self, who: Who) -> Bool {
+  @meant_for is some(resident) and who == :resident(resident)
+}
+
 // A puppy gains exactly one month, at its own age and on the meal that it really eats. Nothing else
 // about it changes, and a grown dog doesn't change at all.
 pub spec fn is_a_month_older(was: Dog, now: Dog) -> Bool {
@@ -97,6 +104,7 @@ pub spec fn is_a_month_older(was: Dog, now: Dog) -> Bool {
     and now.name == was.name
     and now.care == was.care
     and now.home == was.home
+    and now.meant_for == was.meant_for
 }
 
 pub fn Dog.grow(edit self) {
@@ -107,18 +115,19 @@ pub fn Dog.grow(edit self) {
   @history.push(now.a_month_on(@genes, @months_grown(), @care.eaten_by(now)))
 }
 
-pub type Chore = measure | refit | set_care(Care) | rename(Text)
+pub type Chore = measure | refit | set_care(Care) | rename(Text) | mean_for(Resident?)
 
 // A chore does its one job, and leaves the dog's body and its home alone.
 pub spec fn is_tended(was: Dog, now: Dog, chore: Chore) -> Bool {
   now.history == was.history
     and now.home == was.home
     and now.name == (if chore is :rename(name) { name } else { was.name })
+    and now.meant_for == (if chore is :mean_for(resident) { resident } else { was.meant_for })
     and (if chore is :measure { now.is_measured() } else { now.measured_at == was.measured_at })
     and match chore {
       :refit => now.care.suits(was.taped()) and now.care.diet == was.care.diet
       :set_care(wanted) => now.care == wanted
-      :measure | :rename(_) => now.care == was.care
+      :measure | :rename(_) | :mean_for(_) => now.care == was.care
     }
 }
 
@@ -131,10 +140,12 @@ pub fn Dog.tend(edit self, chore: Chore) {
     :refit => @care = care_for(@taped(), @care.diet)
     :set_care(wanted) => @care = wanted
     :rename(name) => @name = name
+    :mean_for(resident) => @meant_for = resident
   }
 }
 
-// The dog is measured and comfortable, on the same meals. A bed and ramp that fitted are left alone.
+// The dog is measured and comfortable, on the same meals. A bed and ramp that fitted are left
+// alone.
 pub spec fn is_kept_up(was: Dog, now: Dog) -> Bool {
   now.is_measured()
     and now.is_comfortable()
@@ -143,6 +154,7 @@ pub spec fn is_kept_up(was: Dog, now: Dog) -> Bool {
     and now.history == was.history
     and now.name == was.name
     and now.home == was.home
+    and now.meant_for == was.meant_for
 }
 
 // Moving in is dated and brings the dog's figures up to date, but doesn't alter the dog.
@@ -160,5 +172,6 @@ pub fn Dog.move_in(edit self, household: Household, month: Int) -> Bool {
   if not household.accepts(@body()) { return false }
   @measured_at = @months_grown()
   @home = Home { household, since: month }
+  @meant_for = none
   true
 }

@@ -76,6 +76,13 @@ pub type Kennel {
   claim every dog in @dogs {
     if dog.home is some(home) { is_counted(home.household.who, @newcomers_so_far) }
   }
+  // Only a dog in the kennel is ever meant for anybody, and only for a waiting resident.
+  // allow(slow-guard): Only a dozen or so households wait at once.
+  claim every dog in @dogs {
+    if dog.meant_for is some(resident) {
+      dog.home is none and any household in @waiting { household.who == :resident(resident) }
+    }
+  }
   claim every method { @stamp == old @stamp }
   // A resident goes on waiting until they have a dog.
   claim every method {
@@ -171,6 +178,16 @@ pub fn Kennel.dog_living_with(self, who: Who) -> DogId? {
   @dogs.find_where(dog => dog.lives_with(who))
 }
 
+pub fn Kennel.is_waiting(self, resident: Resident) -> Bool {
+  claim result == any household in @waiting { household.who == :resident(resident) }
+
+  @waiting_home(resident) is not none
+}
+
+pub fn Kennel.waiting_home(self, resident: Resident) -> Household? {
+  @waiting.first_where(household => household.who == :resident(resident))
+}
+
 pub fn Kennel.residents_suited(self) -> Int {
   Resident.all.count(resident => @dog_living_with(:resident(resident)) is not none)
 }
@@ -225,7 +242,8 @@ pub fn Kennel.tend(edit self, id: DogId, chore: Chore) {
   claim succeeds
     == ((old @dogs).get(id) is some(dog)
       and not dog.is_placed()
-      and if chore is :rename(name) { old @may_be_called(id, name) })
+      and (if chore is :rename(name) { old @may_be_called(id, name) })
+      and if chore is :mean_for(some(resident)) { old @is_waiting(resident) })
   claim if fails { identical(self, old self) } else { is_tended(old @dogs[id], @dogs[id], chore) }
 
   // No other dog changes, and nor does the town or the date.
@@ -233,6 +251,7 @@ pub fn Kennel.tend(edit self, id: DogId, chore: Chore) {
 
   if id >= @dogs.size or @dogs[id].is_placed() { fail Refusal.not_here }
   if chore is :rename(name) and @rival_for(id, name) is not none { fail Refusal.name_taken }
+  if chore is :mean_for(some(resident)) and not @is_waiting(resident) { fail Refusal.not_waiting }
   @dogs[id].tend(chore)
 }
 
@@ -425,9 +444,17 @@ pub fn Kennel.place(edit self, id: DogId, who: Who) {
       and (old @waiting).has(home.household)
   }
 
-  // The dog goes as it is, and no other dog changes.
+  // The dog goes as it is. No other dog changes, except that none is still meant for that home.
   claim if succeeds { is_moved_in(old @dogs[id], @dogs[id], @month) }
-  claim differ_only_at(id, old @dogs, @dogs) and @month == old @month
+  claim @dogs.size == old @dogs.size and @month == old @month
+  claim every other in 0..@dogs.size {
+    other == id
+      or if succeeds and old @dogs[other].is_meant_for(who) {
+        is_tended(old @dogs[other], @dogs[other], :mean_for(none))
+      } else {
+        @dogs[other] == old @dogs[other]
+      }
+  }
 
   // That household stops waiting, and no other does.
   claim if succeeds {
@@ -438,5 +465,9 @@ pub fn Kennel.place(edit self, id: DogId, who: Who) {
   if id >= @dogs.size or @dogs[id].is_placed() { fail Refusal.not_here }
   at = @waiting.find_where(household => household.who == who) else fail Refusal.not_waiting
   if not @dogs[id].move_in(@waiting[at], @month) { fail Refusal.turned_down }
+  for edit dog in @dogs {
+    if dog.is_meant_for(who) { dog.tend(:mean_for(none)) }
+  }
+
   _ = @waiting.remove(at)
 }

@@ -19,7 +19,7 @@ fn arrivals(kennel: Kennel) -> List<Text> {
   ["{names} {if new.size == 1 { "is" } else { "are" }} looking for a dog."]
 }
 
-fn listing(items: [Text]) -> Text {
+pub fn listing(items: [Text]) -> Text {
   last = items.size - 1
   if last < 1 { items.join("") } else { "{items[..last].join(", ")} and {items[last]}" }
 }

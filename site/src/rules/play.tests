@@ -7,11 +7,14 @@ import ./genes { all_genes }
 import ./kennel { Kennel }
 import ./news { advice, news }
 import ./pairing { Picks, Side }
+import ./residents { Resident }
 
-// The dog may be one past the end of the record, and there may be one pick too many.
+// The dog may be one past the end of the record, there may be one pick too many, and the resident
+// may not be waiting.
 fn try_a_move(edit kennel: Kennel, edit rng: Rng) {
   id = rng.between(0, kennel.dogs.size)
-  match rng.below(5) {
+  resident = Resident.all.get(rng.below(Resident.all.size + 6))
+  match rng.below(6) {
     0 => kennel.pass_month(rng.below(1 << 48))
     1 => {
       (bed, ramp) = (rng.between(20, 180), rng.between(20, 130))
@@ -26,6 +29,7 @@ fn try_a_move(edit kennel: Kennel, edit rng: Rng) {
       for gene in rng.sample(all_genes, rng.below(5)) { picks[gene] = Side.all[rng.below(2)] }
       kennel.pair(id, rng.below(kennel.dogs.size), picks, rng.below(1 << 48))
     }
+    4 => kennel.tend(id, :mean_for(resident))
     else => for household in copy kennel.waiting {
       kennel.place(id, household.who) catch _ { continue }
     }

@@ -61,6 +61,12 @@ test "a save in which a household waits twice, or waits with a dog at home, is s
   expect not is_read("waiting.4.who.newcomer", "0")
 }
 
+test "a save is set aside if a dog is meant for somebody, but is placed or they aren't waiting" {
+  expect is_read("dogs.6.meant_for", `"walker"`)
+  expect not is_read("dogs.0.meant_for", `"walker"`)
+  expect not is_read("dogs.6.meant_for", each(`"bargee"`, `"mayor"`))
+}
+
 // A newcomer's home that Duchess (2) fits.
 fn home_for_duchess(number: Size) -> Text {
   var rng = random.new(0)

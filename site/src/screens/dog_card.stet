@@ -7,6 +7,7 @@ import ../rules/dog { Dog, DogId }
 import ../rules/looks { longest_name }
 import ./care_controls { CareControls }
 import ./growth_chart { GrowthChart, Legend }
+import ./resident_choice { ResidentChoice }
 
 pub view DogCard(id: DogId) {
   live dog = game.dogs[id]
@@ -16,6 +17,11 @@ pub view DogCard(id: DogId) {
       <NameField id={id} key={id}/>
       <p class="about">"{age_text(game.kennel.month - @dog.born)} · {game.kennel.descent(id)}"</p>
       <Bedroom dog={@dog} shape={game.drawn_shape(id)}/>
+      <ResidentChoice
+        label="Meant for"
+        chosen={@dog.meant_for}
+        on.choose={game.tend(id, :mean_for(value))}
+      />
     </div>
     <div>
       <header>

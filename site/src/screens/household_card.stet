@@ -5,10 +5,12 @@ import ../rules/body { Body }
 import ../rules/dog { DogId }
 import ../rules/households { Household }
 import ../rules/hurdles { Hurdle }
+import ../rules/news { listing }
 import ./visit
 
 pub view HouseholdCard(household: Household, visitor: DogId?) {
   live who = household.who
+  live intended = game.dogs.filter(dog => dog.is_meant_for(@who)).map(dog => dog.name)
 
   <article class="sheet household" aria-label={@who.title()}>
     <header>
@@ -21,6 +23,9 @@ pub view HouseholdCard(household: Household, visitor: DogId?) {
       </div>
     </header>
     <p class="request">"“{@who.request()}”"</p>
+    if not @intended.is_empty() {
+      <p class="intended">"Meant for this home: " <b>{listing(@intended)}</b></p>
+    }
     <ul>
       for i, hurdle in household.hurdles key i {
         <HurdleLine hurdle={hurdle} body={visitor.map(id => game.dogs[id].taped())}/>

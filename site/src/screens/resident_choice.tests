@@ -1,0 +1,70 @@
+import json
+import test_tabs { BrowserTab, css, open_tab }
+import ../rules/kennel { Kennel }
+
+with test_tabs
+
+pub fn mean(tab: BrowserTab, dog: Str, resident: Str) {
+  for step in ["Kennel", dog] { tab.click(step) }
+  tab.type("Meant for", resident)
+}
+
+pub fn give_bolster_to_the_captain(tab: BrowserTab) {
+  for step in ["Town", "Bolster", "Visit Captain Okafor", "Skip", "Let Bolster stay"] {
+    tab.click(step)
+  }
+}
+
+// Another tab does that, and this one doesn't hear.
+pub fn give_bolster_away_unheard(tab: BrowserTab) {
+  var kennel = Kennel()
+  kennel.place(1, :resident(:bargee))
+  tab.store(:unsent, "kennel", json.encode(kennel), is_heard: false)
+}
+
+pub fn saved_in(tab: BrowserTab) -> Kennel {
+  json.decode<Kennel>(tab.stored(:unsent, "kennel") else panic("a move has been saved"))
+}
+
+test "who a dog is meant for can be set, changed and cleared, and shows on both their cards" {
+  tab = open_tab("/")
+  expect tab.texts(css("option")) == ["Nobody", "Captain Okafor", "Mr Longfellow", "Miss Pym"]
+  tab.click("Light")
+  for dog in ["Pip", "Marigold", "Button"] { mean(tab, dog, "Miss Pym") }
+  tab.reload()
+  expect tab.value("Meant for") == "cat_owner"
+  tab.click("Town")
+  expect tab.texts(css("[aria-label='Miss Pym'] .intended b")) == ["Marigold, Pip and Button"]
+
+  mean(tab, "Button", "Nobody")
+  mean(tab, "Pip", "Mr Longfellow")
+  expect tab.attribute("Light", "aria-pressed") == "true"
+  tab.click("Button")
+  expect tab.value("Meant for") == "nobody"
+  tab.click("Town")
+  expect tab.texts(css(".intended b")) == ["Pip", "Marigold"]
+}
+
+test "it reserves nothing, and ends in every tab when the dog or the resident is suited" {
+  (tab, other) = (open_tab("/"), open_tab("/"))
+  mean(tab, "Bolster", "Miss Pym")
+  mean(tab, "Button", "Mr Longfellow")
+  mean(tab, "Pip", "Captain Okafor")
+  give_bolster_to_the_captain(other)
+  expect tab.value("Meant for") == "nobody"
+  expect tab.texts(css("option")) == ["Nobody", "Mr Longfellow", "Miss Pym"]
+  tab.click("Town")
+  expect tab.texts(css(".intended b")) == ["Button"]
+    and other.texts(css(".intended b")) == ["Button"]
+
+  dogs = saved_in(tab).dogs
+  expect dogs[1].is_placed() and dogs[1].meant_for is none and dogs[4] == Kennel().dogs[4]
+}
+
+test "a tab that hasn't heard that a resident has a dog can't mean another for them" {
+  tab = open_tab("/")
+  give_bolster_away_unheard(tab)
+  tab.type("Meant for", "Captain Okafor")
+  expect tab.is_visible("That household isn’t looking for a dog any more.")
+  expect tab.value("Meant for") == "nobody" and saved_in(tab).dogs[4].meant_for is none
+}
