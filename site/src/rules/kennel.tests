@@ -1,5 +1,6 @@
 import ./body { Body }
 import ./genes { Gene, Schedule, all_genes }
+import ./news { advice }
 
 const marigold = 0
 const bolster = 1
@@ -122,4 +123,12 @@ test "a name is taken whatever its capitals or the spaces at its ends, in any al
   kennel.tend(marigold, :rename(given))
   expect kennel.tend(spindle, :rename(typed)) fails Refusal.name_taken
   expect kennel.tend(marigold, :rename(typed)) succeeds
+}
+
+test "of two households that suit a dog, the advice names the earlier arrival" {
+  var kennel = after_months(2), rng = random.new(0)
+  kennel.place(bolster, :resident(:bargee))
+  kennel.waiting =
+    [0, 1].map(number => newcomer_for(kennel.dogs[spindle].body(), number, number + 1, edit rng))
+  expect advice(kennel) == "Spindle would suit Mrs Tibbs."
 }

@@ -1,6 +1,7 @@
 // What has happened this month, and what the breeder might do about it.
 import ./dog { Dog }
 import ./genes { Part }
+import ./households { Who }
 import ./kennel { Kennel }
 import ./pairing { litter_size }
 
@@ -43,8 +44,8 @@ pub fn advice(kennel: Kennel) -> Text {
     return "Measure {dog.name}, and refit the bed and ramp."
   }
 
-  if kennel.month > 0 and boarders.first_where(dog => has_a_match(kennel, dog)) is some(dog) {
-    return "Somebody in town would suit {dog.name}."
+  if kennel.month > 0 and best_match(kennel) is some((dog, who)) {
+    return "{dog.name} would suit {who.title()}."
   }
 
   if kennel.is_complete() and boarders.is_empty() {
@@ -58,8 +59,18 @@ pub fn advice(kennel: Kennel) -> Text {
   "Press Next month, and see what happens."
 }
 
-fn has_a_match(kennel: Kennel, dog: Dog) -> Bool {
-  dog.is_grown() and kennel.waiting.any(household => household.accepts(dog.body()))
+// A dog with the resident that it's meant for is best, then any resident, and then a newcomer. Ties
+// go to the earlier dog, and then the earlier arrival.
+fn best_match(kennel: Kennel) -> (Dog, Who)? {
+  var matches = List<(Dog, Who)>()
+  for dog in kennel.dogs {
+    if dog.is_placed() or not dog.is_grown() { continue }
+    for household in kennel.waiting {
+      if household.accepts(dog.body()) { matches.push((dog, household.who)) }
+    }
+  }
+
+  matches.min_by(((dog, who)) => (not dog.is_meant_for(who), who is :newcomer(_)))
 }
 
 expect listing(["legs", "back", "ears"]) == "legs, back and ears"
@@ -69,9 +80,30 @@ test "the news follows the first year" {
   expect advice(kennel) == "Press Next month, and see what happens."
   kennel.pass_month(0)
   expect news(kennel) == ["Benny Crumb and Mrs Tibbs are looking for a dog."]
-  expect advice(kennel) == "Somebody in town would suit Marigold."
+  expect advice(kennel) == "Bolster would suit Captain Okafor."
   for _ in 1..9 { kennel.pass_month(0) }
   expect news(kennel) == ["Pip’s legs kept growing.", "Button’s ears kept growing."]
   for _ in 9..12 { kennel.pass_month(0) }
   expect news(kennel) == ["Pip has stopped growing.", "Button has stopped growing."]
+}
+
+test "the advice prefers the resident that a dog is meant for, then any resident, then a newcomer" {
+  var kennel = Kennel()
+  kennel.tend(5, :mean_for(:cat_owner))
+  kennel.tend(0, :mean_for(:walker))  // Marigold is too short for him.
+  for month in 1..=12 {
+    kennel.pass_month(0)
+    kennel.measure_and_refit()
+    if month < 12 {
+      expect advice(kennel) == "Bolster would suit Captain Okafor."
+    }
+  }
+
+  expect advice(kennel) == "Button would suit Miss Pym."
+  kennel.tend(4, :mean_for(:walker))
+  expect advice(kennel) == "Pip would suit Mr Longfellow."
+  kennel.place(4, :resident(:walker))
+  kennel.place(5, :resident(:cat_owner))
+  kennel.place(1, :resident(:bargee))
+  expect advice(kennel) == "Marigold would suit Mrs Tibbs."
 }

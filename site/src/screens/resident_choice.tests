@@ -9,6 +9,12 @@ pub fn mean(tab: BrowserTab, dog: Str, resident: Str) {
   tab.type("Meant for", resident)
 }
 
+pub fn raise(tab: BrowserTab, months: Int) {
+  for _ in 0..months {
+    for step in ["Next month", "Measure and refit everyone"] { tab.click(step) }
+  }
+}
+
 pub fn give_bolster_to_the_captain(tab: BrowserTab) {
   for step in ["Town", "Bolster", "Visit Captain Okafor", "Skip", "Let Bolster stay"] {
     tab.click(step)
@@ -67,4 +73,13 @@ test "a tab that hasn't heard that a resident has a dog can't mean another for t
   tab.type("Meant for", "Captain Okafor")
   expect tab.is_visible("That household isn’t looking for a dog any more.")
   expect tab.value("Meant for") == "nobody" and saved_in(tab).dogs[4].meant_for is none
+}
+
+test "the advice names a dog and its household, and prefers one that it's meant for" {
+  tab = open_tab("/")
+  tab.click("Next month")
+  expect tab.texts(css(".bulletin strong")) == ["Bolster would suit Captain Okafor."]
+  mean(tab, "Button", "Miss Pym")
+  raise(tab, 11)
+  expect tab.texts(css(".bulletin strong")) == ["Button would suit Miss Pym."]
 }
