@@ -141,6 +141,7 @@ test "genes that were picked in one kennel aren't picked in the next" {
 const unfinished: List<List<Text>> = [
   ["Button"],
   ["Pairing", "Duchess", "Legs start at 3, from Spindle"],
+  ["Town", "Breed for Miss Pym"],
   ["Town", "Spindle", "Visit Miss Pym", "Skip"],
   ["Town", "Call on Rex and Captain Okafor", "Skip"],
   ["Family record", "Duchess in the tree"],

@@ -7,6 +7,7 @@ import ./rules/dog { Chore, DogId }
 import ./rules/households { Who }
 import ./rules/kennel { Kennel, Move }
 import ./rules/pairing { Picks, litter_size }
+import ./rules/residents { Resident }
 
 const stretch_time = 0.6
 
@@ -68,8 +69,12 @@ pub fn measure_and_refit() { _ = play(:measure_and_refit) }
 pub fn edit_name(id: DogId, typed: Str, old_name: Str) { _ = play(:edit_name(id, typed, old_name)) }
 
 // Returns the elder twin.
-pub fn pair(first: DogId, second: DogId, picks: Picks) -> DogId? {
-  if play(:pair(first, second, picks, new_seed())) { @dogs.size - litter_size } else { none }
+pub fn pair(first: DogId, second: DogId, picks: Picks, meant_for: Resident?) -> DogId? {
+  if play(:pair(first, second, picks, new_seed(), meant_for)) {
+    @dogs.size - litter_size
+  } else {
+    none
+  }
 }
 
 // Returns whether the dog has moved in.

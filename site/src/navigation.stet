@@ -1,6 +1,7 @@
-// Which screen is showing, and which dog it's about.
+// Which screen is showing, which dog it's about, and who the player is breeding for.
 import ./game
 import ./rules/dog { DogId }
+import ./rules/residents { Resident }
 
 pub table Screen | label: Str {
   kennel         | "Kennel"
@@ -11,11 +12,25 @@ pub table Screen | label: Str {
 
 pub var screen = Screen.kennel
 var chosen: DogId? = none
+pub var breeding_for: Resident? = none
 
 task forget_chosen {
   restart on game.stamp
 
   @chosen = none
+  @breeding_for = none
+}
+
+task forget_suited_resident {
+  run while @breeding_for is some(resident) and not game.kennel.is_waiting(resident)
+
+  @breeding_for = none
+}
+
+pub live home_bred_for = if @breeding_for is some(resident) {
+  game.kennel.waiting_home(resident)
+} else {
+  none
 }
 
 // Until a dog is chosen, and after it has gone, this is one of the youngest.
@@ -27,3 +42,4 @@ pub fn go_to(next: Screen) {
 }
 
 pub fn choose(id: DogId) { @chosen = id }
+pub fn breed_for(resident: Resident?) { @breeding_for = resident }

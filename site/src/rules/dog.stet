@@ -52,7 +52,15 @@ pub Parents is Json
 pub Home is Json
 pub Dog is Json
 
-pub fn Dog.new(name: Str, parents: Parents?, genes: Genes, looks: Looks, born: Int) -> Dog {
+pub fn Dog.new(
+  name: Str,
+  parents: Parents?,
+  genes: Genes,
+  looks: Looks,
+  born: Int,
+  diet: Diet = :regular,
+  meant_for: Resident? = none,
+) -> Dog {
   Dog {
     name,
     parents,
@@ -61,8 +69,9 @@ pub fn Dog.new(name: Str, parents: Parents?, genes: Genes, looks: Looks, born: I
     born,
     history: [newborn],
     measured_at: 0,
-    care: care_for(newborn, :regular),
+    care: care_for(newborn, diet),
     home: none,
+    meant_for,
   }
 }
 

@@ -2,11 +2,13 @@
 import json { Json }
 import random { Rng }
 import unicode { name_key }
+import ./body { Diet }
 import ./dog { Chore, Dog, DogId, Parents, is_a_month_older, is_kept_up, is_moved_in, is_tended }
 import ./founders { first_dogs, founder_count, founders_born }
 import ./genes { inherit }
 import ./households { Household, Who, home_of, newcomer_for }
 import ./looks { fresh_name, looks_from }
+import ./odds { Plan, odds }
 import ./pairing {
   Picks, are_close_kin, are_too_close, is_ready_to_pair, litter_size, most_picks, toss,
   why_not_a_parent,
@@ -134,7 +136,7 @@ pub type Move =
   | tend(id: DogId, chore: Chore)
   | measure_and_refit
   | edit_name(id: DogId, typed: Text, old_name: Text)
-  | pair(first: DogId, second: DogId, picks: Picks, seed: Int)
+  | pair(first: DogId, second: DogId, picks: Picks, seed: Int, meant_for: Resident?)
   | place(id: DogId, who: Who)
 
 pub table Refusal | text: Str {
@@ -233,7 +235,7 @@ pub fn Kennel.play(edit self, move: Move, stamp: Int?) {
     :tend(id, chore) => @tend(id, chore)
     :measure_and_refit => @measure_and_refit()
     :edit_name(id, typed, old_name) => @edit_name(id, typed, old_name)
-    :pair(first, second, picks, seed) => @pair(first, second, picks, seed)
+    :pair(first, second, picks, seed, meant_for) => @pair(first, second, picks, seed, meant_for)
     :place(id, who) => @place(id, who)
   }
 }
@@ -383,7 +385,14 @@ pub fn Kennel.why_not_pair(self, first: DogId, second: DogId) -> Refusal? {
 }
 
 // The puppies go at the end of the record.
-pub fn Kennel.pair(edit self, first: DogId, second: DogId, picks: Picks, seed: Int) {
+pub fn Kennel.pair(
+  edit self,
+  first: DogId,
+  second: DogId,
+  picks: Picks,
+  seed: Int,
+  meant_for: Resident? = none,
+) {
   // The limits are written out, so that a slip in a constant is caught.
   claim succeeds
     == (first < old @dogs.size
@@ -392,7 +401,8 @@ pub fn Kennel.pair(edit self, first: DogId, second: DogId, picks: Picks, seed: I
       and is_ready_to_pair(old @dogs[second])
       and not are_too_close(old @dogs, first, second)
       and picks.size <= 3
-      and (old @dogs).count(dog => dog.home is none) + 2 <= 8)
+      and (old @dogs).count(dog => dog.home is none) + 2 <= 8
+      and if meant_for is some(resident) { old @is_waiting(resident) })
   claim if fails { identical(self, old self) } else { @dogs.size == old @dogs.size + 2 }
   claim every id in old @dogs.size..@dogs.size {
     @dogs[id].parents is some(parents) and parents.first == first and parents.second == second
@@ -407,9 +417,14 @@ pub fn Kennel.pair(edit self, first: DogId, second: DogId, picks: Picks, seed: I
     }
   }
 
-  // They're newborn and in the kennel, and nothing else changes.
+  // They're newborn, in the kennel and meant for whoever they were bred for, and nothing else
+  // changes.
   claim every id in old @dogs.size..@dogs.size {
     @dogs[id].born == @month and @dogs[id].home is none
+  }
+
+  claim every id in old @dogs.size..@dogs.size {
+    @dogs[id].meant_for == meant_for and if meant_for is none { @dogs[id].care.diet is :regular }
   }
 
   claim every id in 0..old @dogs.size { @dogs[id] == old @dogs[id] }
@@ -418,12 +433,20 @@ pub fn Kennel.pair(edit self, first: DogId, second: DogId, picks: Picks, seed: I
   if @why_not_pair(first, second) is some(refusal) { fail refusal }
   if picks.size > most_picks { fail Refusal.too_many_picks }
 
+  var diet = Diet.regular
+  if meant_for is some(resident) {
+    household = @waiting_home(resident) else fail Refusal.not_waiting
+    plan = Plan { first: @dogs[first].genes, second: @dogs[second].genes, picks }
+    diet = odds(household, plan.outcomes()).diet
+  }
+
   var rng = random.new(seed)
   for _ in 0..litter_size {
     genes = inherit(@dogs[first].genes, @dogs[second].genes, toss(picks, edit rng))
     looks = looks_from(@dogs[first].looks, @dogs[second].looks, edit rng)
     name = fresh_name(@dogs.map(dog => dog.name))
-    @dogs.push(Dog(name, Parents { first, second, chosen: picks.keys() }, genes, looks, @month))
+    parents = Parents { first, second, chosen: picks.keys() }
+    @dogs.push(Dog(name, parents, genes, looks, @month, diet, meant_for))
   }
 }
 

@@ -2,6 +2,7 @@
 import ./body { Body, Diet, grown_on }
 import ./genes { Gene, Genes, Part, all_genes, inherit }
 import ./households { Household }
+import ./hurdles { Hurdle }
 import ./notebook { Forecast, Guess, either }
 import ./pairing { Picks }
 
@@ -21,17 +22,28 @@ pub fn Plan.outcomes(self) -> List<Genes> {
   ways.map(from_second => inherit(@first, @second, from_second))
 }
 
+pub fn percent_of(count: Int, total: Int) -> Int {
+  require 0 <= count <= total and total > 0
+
+  // This shows 0 only if there's no chance, and 100 only if it's certain.
+  claim (result == 0) == (count == 0) and (result == 100) == (count == total)
+
+  max(count * 100 / total, min(count, 1))
+}
+
 pub fn odds(household: Household, outcomes: [Genes]) -> Odds {
   var best = Odds { percent: 0, diet: :regular }
   for diet in [Diet.regular, :hearty, :light] {
     suited = outcomes.count(genes => household.accepts(grown_on(diet, genes)))
-
-    // This shows 0 only if there's no chance, and 100 only if it's certain.
-    percent = max(suited * 100 / outcomes.size, min(suited, 1))
+    percent = percent_of(suited, outcomes.size)
     if percent > best.percent { best = Odds { percent, diet } }
   }
 
   best
+}
+
+pub fn chance_of_passing(hurdle: Hurdle, outcomes: [Genes], diet: Diet) -> Int {
+  percent_of(outcomes.count(genes => hurdle.passes(grown_on(diet, genes))), outcomes.size)
 }
 
 // The smallest and the largest puppy that there could be, when grown on regular meals.

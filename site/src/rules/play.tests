@@ -9,11 +9,16 @@ import ./news { advice, news }
 import ./pairing { Picks, Side }
 import ./residents { Resident }
 
+// This is nobody half the time, and otherwise a resident who has come to town or is the next to.
+fn anybody(kennel: Kennel, edit rng: Rng) -> Resident? {
+  met = Resident.all.count(resident => kennel.has_met(:resident(resident)))
+  if rng.below(2) == 0 { none } else { Resident.all.get(rng.between(0, met)) }
+}
+
 // The dog may be one past the end of the record, there may be one pick too many, and the resident
 // may not be waiting.
 fn try_a_move(edit kennel: Kennel, edit rng: Rng) {
   id = rng.between(0, kennel.dogs.size)
-  resident = Resident.all.get(rng.below(Resident.all.size + 6))
   match rng.below(6) {
     0 => kennel.pass_month(rng.below(1 << 48))
     1 => {
@@ -27,9 +32,15 @@ fn try_a_move(edit kennel: Kennel, edit rng: Rng) {
     3 => {
       var picks = Picks()
       for gene in rng.sample(all_genes, rng.below(5)) { picks[gene] = Side.all[rng.below(2)] }
-      kennel.pair(id, rng.below(kennel.dogs.size), picks, rng.below(1 << 48))
+      kennel.pair(
+        id,
+        rng.below(kennel.dogs.size),
+        picks,
+        rng.below(1 << 48),
+        anybody(kennel, edit rng),
+      )
     }
-    4 => kennel.tend(id, :mean_for(resident))
+    4 => kennel.tend(id, :mean_for(anybody(kennel, edit rng)))
     else => for household in copy kennel.waiting {
       kennel.place(id, household.who) catch _ { continue }
     }
@@ -47,14 +58,14 @@ pub fn play_at_random(edit kennel: Kennel, moves: Int, seed: Int) {
 test "whatever is played, nothing panics, and the save reads back the same" (seed: Int) {
   var kennel = Kennel()
   for stretch in 0..4 {
-    play_at_random(edit kennel, 100, seed +% stretch)
+    play_at_random(edit kennel, 200, seed +% stretch)
     expect json.try_decode<Kennel>(json.encode(kennel)) == kennel
   }
 }
 
 test "random play gets as far as grandpuppies with homes" {
   var kennel = Kennel()
-  play_at_random(edit kennel, 400, 1)
+  play_at_random(edit kennel, 800, 1)
   expect kennel.dogs.any(
     dog => dog.is_placed() and dog.parents is some(parents) and parents.first >= 6
   )

@@ -1,11 +1,13 @@
 import icons { Icon }
 import ../art/people { Face }
 import ../game
+import ../navigation
 import ../rules/body { Body }
 import ../rules/dog { DogId }
 import ../rules/households { Household }
 import ../rules/hurdles { Hurdle }
 import ../rules/news { listing }
+import ../rules/residents { Resident }
 import ./visit
 
 pub view HouseholdCard(household: Household, visitor: DogId?) {
@@ -32,7 +34,16 @@ pub view HouseholdCard(household: Household, visitor: DogId?) {
       }
     </ul>
     if visitor is some(id) { <VisitButton household={household} id={id}/> }
+    if @who is :resident(resident) {
+      <button class="link" on.click={breed_for(resident)}>"Breed for {resident.title}"</button>
+    }
   </article>
+}
+
+fn breed_for(resident: Resident) {
+  navigation.breed_for(resident)
+  navigation.go_to(:pairing)
+  Window.focus("breed-for")
 }
 
 view VisitButton(household: Household, id: DogId) {
@@ -49,14 +60,21 @@ view VisitButton(household: Household, id: DogId) {
   }
 }
 
-// What a hurdle asks for, and how a body does at it if there's one to compare.
-pub view HurdleLine(hurdle: Hurdle, body: Body?) {
+// What a hurdle asks for, with any figure for it alongside.
+pub view ListedItem(hurdle: Hurdle, children: view()) {
   <li class="hurdle">
     <span>
       <b>{hurdle.fixture.label}</b>
       <small class="kind">" {hurdle.fixture.kind.label}"</small>
       <small class="demand">{hurdle.demand()}</small>
     </span>
+    children()
+  </li>
+}
+
+// How a body does at a hurdle, if there's one to compare.
+pub view HurdleLine(hurdle: Hurdle, body: Body?) {
+  <ListedItem hurdle={hurdle}>
     if body is some(known) {
       passes = hurdle.passes(known)
       <span class="reading" class.good={passes} class.bad={not passes}>
@@ -67,5 +85,5 @@ pub view HurdleLine(hurdle: Hurdle, body: Body?) {
         </span>
       </span>
     }
-  </li>
+  </ListedItem>
 }

@@ -3,6 +3,7 @@
 .match section { display: flex; flex-direction: column; gap: 0.6rem }
 footer { display: flex; flex-wrap: wrap; align-items: center; gap: 0.5rem 1rem; margin-top: auto; padding-top: 0.5rem }
 .picks-left { margin-right: auto }
+.unpaired { margin-top: 0.8rem }
 
 @media (width < 1100px) {
   .match { grid-template-columns: minmax(0, 1fr) }

@@ -8,6 +8,7 @@ import ../rules/genes { Part }
 import ../rules/notebook { forecast }
 import ../rules/odds { Plan }
 import ../rules/pairing { Picks, are_close_kin, most_picks, why_not_a_parent }
+import ./breed_for { BreedFor, WishList }
 import ./gene_board { GeneBoard }
 import ./growth_chart { GrowthBar }
 import ./prospects { Prospects }
@@ -36,12 +37,13 @@ fn toggle(id: DogId) {
 }
 
 fn have_litter(first: DogId, second: DogId) {
-  puppy = game.pair(first, second, @picks) else return
+  puppy = game.pair(first, second, @picks, navigation.breeding_for) else return
   navigation.choose(puppy)
   navigation.go_to(:kennel)
 }
 
 pub view PairingScreen() {
+  <BreedFor/>
   <p class="lead">
     "Choose two grown dogs. Those that have a home are happy to come back for the afternoon."
   </p>
@@ -54,6 +56,9 @@ pub view PairingScreen() {
     <p class="sheet blank">
       "Choose {if @parents.is_empty() { "two dogs" } else { "one more dog" }} to see what their puppies might be like."
     </p>
+    if navigation.home_bred_for is some(household) {
+      <section class="sheet unpaired"><WishList household={household} outcomes={[]}/></section>
+    }
   }
 }
 

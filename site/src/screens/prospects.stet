@@ -2,9 +2,11 @@
 import ../art/figure { Figure }
 import ../art/pose { Pose, shape_of }
 import ../game
+import ../navigation
 import ../rules/genes { Part }
 import ../rules/looks { Looks }
 import ../rules/odds { Odds, Plan, extremes, odds }
+import ./breed_for { WishList }
 
 pub view Prospects(plan: Plan, looks: (Looks, Looks)) {
   live outcomes = plan.outcomes()
@@ -12,6 +14,9 @@ pub view Prospects(plan: Plan, looks: (Looks, Looks)) {
   live residents = game.kennel.waiting.filter(household => household.who is :resident(_))
 
   <section class="sheet">
+    if navigation.home_bred_for is some(household) {
+      <WishList household={household} outcomes={@outcomes}/>
+    }
     <h3>"Somewhere between these two"</h3>
     (least, most) = (shape_of(@range.0), shape_of(@range.1))
     <svg
