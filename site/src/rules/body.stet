@@ -1,6 +1,6 @@
 // A dog's bones, how they grow, and the measurements that follow from them. All are in centimetres.
 import json { Json }
-import ./genes { Genes, Part }
+import ./genes { Genes, Part, Schedule }
 
 pub table Diet | label: Str {
   light        | "Light"
@@ -80,10 +80,11 @@ pub fn Body.a_month_on(self, genes: Genes, age: Int, diet: Diet) -> Body {
 
 // The body that these genes lead to if the diet never changes.
 pub fn grown_on(diet: Diet, genes: Genes) -> Body {
-  body_of(part => {
-    schedule = genes.schedule(part)
-    newborn.bone(part) + (schedule.stop - schedule.start) * monthly_gain(part, diet)
-  })
+  body_of(part => grown_length(part, genes.schedule(part), diet))
+}
+
+pub fn grown_length(part: Part, schedule: Schedule, diet: Diet) -> Int {
+  newborn.bone(part) + (schedule.stop - schedule.start) * monthly_gain(part, diet)
 }
 
 // Every dog has the same head. These place its middle, from the top of the legs and the front of
