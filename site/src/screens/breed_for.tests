@@ -1,5 +1,7 @@
 import test_tabs { BrowserTab, css, open_tab }
-import ./resident_choice { give_bolster_away_unheard, give_bolster_to_the_captain, mean, saved_in }
+import ./resident_choice {
+  give_bolster_away_unheard, give_bolster_to_the_captain, mean, raise, saved_in,
+}
 
 with test_tabs
 
@@ -9,6 +11,8 @@ fn breed_for(tab: BrowserTab, resident: Str) {
 }
 
 fn odds_shown(tab: BrowserTab) -> List<Text> { tab.texts(css(".odds li span:last-child")) }
+fn suggested(tab: BrowserTab) -> List<Text> { tab.texts(css(".suggestions button")) }
+fn choose(tab: BrowserTab, pair: Str) { tab.click(css(".suggestions b", text: pair)) }
 fn meals(tab: BrowserTab) -> Text { tab.texts(css(".segmented [aria-pressed=true]"))[0] }
 
 test "a resident's list shows the pair's chance at each item" {
@@ -41,7 +45,7 @@ test "twins that are bred for somebody are meant for them, and start on the odds
   (resident, meant_for, diet) =
     each(("Miss Pym", "cat_owner", "Hearty"), ("Nobody", "nobody", "Regular"))
   breed_for(tab, "Miss Pym")
-  for step in ["Spindle", "Bolster"] { tab.click(step) }
+  choose(tab, "Marigold × Bolster")
   for pick in [
     "Legs start at 4, from Marigold",
     "Legs stop at 5, from Bolster",
@@ -87,4 +91,72 @@ test "a pairing is refused if its resident has got a dog, though the tab hasn't 
   tab.click("Pair them")
   expect tab.is_visible("That household isn’t looking for a dog any more.")
   expect saved_in(tab).dogs.size == 6 and tab.value("Breed for") == "nobody"
+}
+
+test "the pairs that have a chance are suggested, and choosing one selects both with no picks" {
+  tab = open_tab("/")
+  breed_for(tab, "Mr Longfellow")
+  tab.click("Legs stop at 12, from Marigold")
+  expect suggested(tab) == ["Marigold × Duchess up to 100%"]
+  tab.press_in("Breed for", "tab")
+  tab.press("enter")
+  expect tab.texts(css(".match h2, .picks-left")) == ["Marigold × Duchess", "3 picks left"]
+  expect odds_shown(tab)[1] == "25% on regular meals"
+
+  breed_for(tab, "Captain Okafor")
+  expect suggested(tab) == [
+    "Marigold × Bolster up to 100%",
+    "Bolster × Duchess up to 100%",
+    "Bolster × Spindle up to 100%",
+  ]
+}
+
+fn spoil_bed(tab: BrowserTab, dog: Str) {
+  for step in ["Kennel", dog] { tab.click(step) }
+  tab.type("Bed", "20")
+}
+
+test "if no pair has a chance, the nearest are suggested" {
+  tab = open_tab("/")
+  spoil_bed(tab, "Duchess")
+  breed_for(tab, "Mr Longfellow")
+  expect tab.is_visible("No pair has a chance. These come nearest:")
+  expect suggested(tab) == [
+    "Marigold × Bolster misses by 1 cm",
+    "Marigold × Spindle misses by 1 cm",
+    "Bolster × Spindle misses by 49 cm",
+  ]
+
+  before = saved_in(tab).dogs
+  for step in ["Kennel", "Measure and refit everyone", "Pairing"] { tab.click(step) }
+  expect suggested(tab) == ["Marigold × Duchess up to 100%"]
+  expect saved_in(tab).dogs.filter(dog => not before.has(dog)).map(dog => dog.name) == ["Duchess"]
+}
+
+test "if no dogs can be paired, it says so" {
+  tab = open_tab("/")
+  for dog in ["Marigold", "Bolster", "Duchess"] { spoil_bed(tab, dog) }
+  breed_for(tab, "Miss Pym")
+  expect tab.is_visible("No dogs can be paired just now.") and suggested(tab) == []
+}
+
+test "pairs are still suggested when the beds are full" {
+  tab = open_tab("/")
+  breed_for(tab, "Miss Pym")
+  choose(tab, "Marigold × Bolster")
+  for step in ["Pair them", "Pairing"] { tab.click(step) }
+  pairs = tab.texts(css(".suggestions b"))
+  expect pairs == ["Marigold × Bolster", "Marigold × Duchess"]
+  for pair in pairs {
+    choose(tab, pair)
+    expect tab.is_disabled("Pair them")
+  }
+}
+
+test "a grown puppy is suggested, but never with a parent or its twin" {
+  tab = open_tab("/")
+  raise(tab, 12)
+  breed_for(tab, "Mr Longfellow")
+  expect suggested(tab)
+    == ["Marigold × Duchess up to 100%", "Bolster × Pip up to 100%", "Spindle × Pip up to 100%"]
 }

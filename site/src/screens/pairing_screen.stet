@@ -22,7 +22,11 @@ var picks = Picks()
 task forget_plan {
   restart on game.stamp
 
-  @couple = first_couple
+  start_plan(first_couple)
+}
+
+fn start_plan(dogs: [DogId]) {
+  @couple = dogs
   @picks = Picks()
 }
 
@@ -43,7 +47,7 @@ fn have_litter(first: DogId, second: DogId) {
 }
 
 pub view PairingScreen() {
-  <BreedFor/>
+  <BreedFor parents={@parents} on.choose={start_plan(value)}/>
   <p class="lead">
     "Choose two grown dogs. Those that have a home are happy to come back for the afternoon."
   </p>
