@@ -5,7 +5,9 @@ import ./genes { Edge, Gene, Part }
 
 // The two ages that a gene could be, which are the same once it's known.
 pub data Guess { early: Int, late: Int }
-pub data Forecast { start: Guess, stop: Guess }
+
+// When a part grows, as its bar on the growth chart shows.
+pub data Timing { start: Guess, stop: Guess }
 pub type Outlook = growing | maybe | resting
 
 pub fn either(a: Int, b: Int) -> Guess { Guess { early: min(a, b), late: max(a, b) } }
@@ -18,15 +20,15 @@ fn guess(dogs: [Dog], id: DogId, gene: Gene) -> Guess {
   if parents.chosen.has(gene) or dog.measured_at >= open.early { known } else { open }
 }
 
-pub fn forecast(dogs: [Dog], id: DogId, part: Part) -> Forecast {
-  Forecast {
+pub fn timing(dogs: [Dog], id: DogId, part: Part) -> Timing {
+  Timing {
     start: guess(dogs, id, Gene { part, edge: :start }),
     stop: guess(dogs, id, Gene { part, edge: :stop }),
   }
 }
 
 // Whether the part grows in the month that begins at this age.
-pub fn Forecast.outlook(self, age: Int) -> Outlook {
+pub fn Timing.outlook(self, age: Int) -> Outlook {
   if @start.late <= age < @stop.early { return :growing }
   if @start.early <= age < @stop.late { :maybe } else { :resting }
 }
@@ -35,7 +37,7 @@ fn Guess.words(self) -> Text {
   if @early == @late { "{@early}" } else { "{@early} or {@late}" }
 }
 
-pub fn Forecast.words(self) -> Text { "from {@start.words()} until {@stop.words()} months" }
+pub fn Timing.words(self) -> Text { "from {@start.words()} until {@stop.words()} months" }
 
 // Which parent gave each of a part's two genes. A founder has no parents on record.
 pub fn provenance(dogs: [Dog], id: DogId, part: Part) -> Text? {

@@ -6,7 +6,7 @@ test "a picked gene is known from birth, and one that has yet to show is not" {
   var kennel = Kennel(), picks = Picks()
   picks[Gene { part: :muzzle, edge: :stop }] = :second
   kennel.pair(1, 3, picks, 0)
-  expect forecast(kennel.dogs, 6, :muzzle).words() == "from 3 or 4 until 12 months"
+  expect timing(kennel.dogs, 6, :muzzle).words() == "from 3 or 4 until 12 months"
 }
 
 test "the notebook is never wrong, and is sure of the month after a measuring" (seed: Int) {
@@ -16,7 +16,7 @@ test "the notebook is never wrong, and is sure of the month after a measuring" (
     kennel.tend(6, :measure)
     for part in Part.all {
       for age in 0..last_stop {
-        match forecast(kennel.dogs, 6, part).outlook(age) {
+        match timing(kennel.dogs, 6, part).outlook(age) {
           :maybe => expect age > month
           :growing => expect kennel.dogs[6].genes.schedule(part).grows_at(age)
           :resting => expect not kennel.dogs[6].genes.schedule(part).grows_at(age)

@@ -3,7 +3,7 @@ import ./body { Body, Diet, grown_on }
 import ./genes { Gene, Genes, Part, all_genes, inherit }
 import ./households { Household }
 import ./hurdles { Hurdle }
-import ./notebook { Forecast, Guess, either }
+import ./notebook { Timing, Guess, either }
 import ./pairing { Picks }
 
 pub data Plan { first: Genes, second: Genes, picks: Picks }
@@ -63,6 +63,6 @@ fn Plan.guess(self, gene: Gene) -> Guess {
   }
 }
 
-pub fn Plan.forecast(self, part: Part) -> Forecast {
-  Forecast { start: @guess(Gene { part, edge: :start }), stop: @guess(Gene { part, edge: :stop }) }
+pub fn Plan.timing(self, part: Part) -> Timing {
+  Timing { start: @guess(Gene { part, edge: :start }), stop: @guess(Gene { part, edge: :stop }) }
 }

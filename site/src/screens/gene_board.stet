@@ -18,7 +18,7 @@ pub view GeneBoard(first: Dog, second: Dog, edit picks: Picks) {
         second={second}
         picks={edit @picks}
       />
-      <div class="result"><GrowthBar part={part} forecast={@plan.forecast(part)}/></div>
+      <div class="result"><GrowthBar part={part} timing={@plan.timing(part)}/></div>
       <GeneChoice
         gene={Gene { part, edge: :stop }}
         first={first}

@@ -4,7 +4,7 @@ import ../game
 import ../rules/calendar { month_name }
 import ../rules/dog { DogId }
 import ../rules/genes { Part, last_stop }
-import ../rules/notebook { Forecast, forecast }
+import ../rules/notebook { Timing, timing }
 
 pub view GrowthChart(id: DogId) {
   live dog = game.dogs[id]
@@ -18,16 +18,16 @@ pub view GrowthChart(id: DogId) {
     </div>
     for part in Part.all {
       <span class="part">{part.label}</span>
-      <GrowthBar part={part} forecast={forecast(game.dogs, id, part)} age={@age}/>
+      <GrowthBar part={part} timing={timing(game.dogs, id, part)} age={@age}/>
       <span class="taped" class.stale={not @dog.is_measured()}>"{@dog.taped().bone(part)} cm"</span>
     }
   </div>
 }
 
-pub view GrowthBar(part: Part, forecast: Forecast, age: Int? = none) {
-  <div class="months bar-{part.name}" role="img" aria-label="{part.label}: {forecast.words()}">
+pub view GrowthBar(part: Part, timing: Timing, age: Int? = none) {
+  <div class="months bar-{part.name}" role="img" aria-label="{part.label}: {timing.words()}">
     for at in 0..last_stop {
-      <span class="month-{forecast.outlook(at).name}" class.now={age == at}></span>
+      <span class="month-{timing.outlook(at).name}" class.now={age == at}></span>
     }
   </div>
 }

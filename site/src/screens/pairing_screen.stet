@@ -5,7 +5,7 @@ import ../game
 import ../navigation
 import ../rules/dog { DogId }
 import ../rules/genes { Part }
-import ../rules/notebook { forecast }
+import ../rules/notebook { timing }
 import ../rules/odds { Plan }
 import ../rules/pairing { Picks, are_close_kin, most_picks, why_not_a_parent }
 import ./breed_for { BreedFor, WishList }
@@ -81,7 +81,7 @@ view Candidate(id: DogId) {
     <b>{@dog.name}</b>
     <span class="bars">
       for part in Part.all {
-        <GrowthBar part={part} forecast={forecast(game.dogs, id, part)}/>
+        <GrowthBar part={part} timing={timing(game.dogs, id, part)}/>
       }
     </span>
     if @problem is some(problem) {
