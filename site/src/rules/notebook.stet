@@ -1,7 +1,8 @@
 // What the breeder knows of a dog's genes. One that was left to chance could be either parent's,
 // until the dog is measured at an age that tells the two apart.
+import ./body { Body }
 import ./dog { Dog, DogId }
-import ./genes { Edge, Gene, Part }
+import ./genes { Edge, Gene, Genes, Part, Schedule }
 
 // The two ages that a gene could be, which are the same once it's known.
 pub data Guess { early: Int, late: Int }
@@ -38,6 +39,51 @@ fn Guess.words(self) -> Text {
 }
 
 pub fn Timing.words(self) -> Text { "from {@start.words()} until {@stop.words()} months" }
+
+// All that the tape and the growth chart tell of a puppy. A forecast is given this and not the dog,
+// so it can't give anything else away.
+pub data Notes {
+  age: Size,
+  taped: Body,
+  taped_at: Size,
+  // Its genes if every open one falls for less growth, and if every one falls for more.
+  shortest: Genes,
+  longest: Genes,
+}
+
+pub fn notes_on(dogs: [Dog], id: DogId) -> Notes {
+  dog = dogs[id]
+  Notes {
+    age: dog.months_grown(),
+    taped: dog.taped(),
+    taped_at: dog.measured_at,
+    shortest: charted(dogs, id, bar => Schedule { start: bar.start.late, stop: bar.stop.early }),
+    longest: charted(dogs, id, bar => Schedule { start: bar.start.early, stop: bar.stop.late }),
+  }
+}
+
+fn charted(dogs: [Dog], id: DogId, schedule: fn(Timing) -> Schedule) -> Genes {
+  Genes {
+    legs: schedule(timing(dogs, id, :legs)),
+    back: schedule(timing(dogs, id, :back)),
+    ears: schedule(timing(dogs, id, :ears)),
+    muzzle: schedule(timing(dogs, id, :muzzle)),
+  }
+}
+
+pub proof fn notes_hold_only_the_tape_and_chart(
+  dogs: [Dog],
+  id: DogId,
+  others: [Dog],
+  other: DogId,
+) {
+  require id < dogs.size and other < others.size
+  require dogs[id].months_grown() == others[other].months_grown()
+  require dogs[id].measured_at == others[other].measured_at
+    and dogs[id].taped() == others[other].taped()
+  require every part: Part { timing(dogs, id, part) == timing(others, other, part) }
+  claim notes_on(dogs, id) == notes_on(others, other)
+}
 
 // Which parent gave each of a part's two genes. A founder has no parents on record.
 pub fn provenance(dogs: [Dog], id: DogId, part: Part) -> Text? {
