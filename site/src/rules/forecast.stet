@@ -1,8 +1,11 @@
 // How a growing puppy could end up, if it's kept comfortable on one diet from now on.
 import ./body { Body, Diet, Measure, monthly_gain }
-import ./genes { Part, last_stop }
+import ./genes { Genes, Part, last_stop }
+import ./households { Household }
 import ./hurdles { Hurdle }
 import ./notebook { Notes }
+import ./odds { Plan, percent_of }
+import ./pairing { Picks }
 
 // Both ends are in centimetres, and both could really happen.
 pub data Span { least: Int, most: Int }
@@ -102,4 +105,21 @@ pub fn verdict(notes: Notes, hurdle: Hurdle, diet: Diet) -> Verdict {
     :at_least if span.most < hurdle.cm => :will_fail
     else => :might_pass
   }
+}
+
+// Each open gene is a fair toss. Past meals have no odds, so this needs this month's measurement.
+pub fn chance_of_suiting(notes: Notes, household: Household, diet: Diet) -> Int? {
+  if notes.taped_at != notes.age { return none }
+  outcomes = Plan { first: notes.shortest, second: notes.longest, picks: Picks() }.outcomes()
+  percent_of(
+    outcomes.count(genes => household.accepts(grown_from(notes, genes, diet))),
+    outcomes.size,
+  )
+}
+
+fn grown_from(notes: Notes, genes: Genes, diet: Diet) -> Body {
+  var body = notes.taped
+  for age in notes.taped_at..last_stop { body = body.a_month_on(genes, age, diet) }
+
+  body
 }

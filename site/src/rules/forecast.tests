@@ -3,10 +3,12 @@ import random
 import ./care { Care }
 import ./dog { DogId }
 import ./genes { Genes, all_genes, inherit }
+import ./households { home_of, newcomer_for }
 import ./hurdles { Fixture }
 import ./kennel { Kennel }
 import ./notebook { notes_on, timing }
 import ./pairing { Picks, Side }
+import ./residents { Resident }
 
 const trestle: DogId = 6
 
@@ -95,5 +97,20 @@ test "a real puppy that's kept comfortable ends inside its forecast" (seed: Int)
   for part in Part.all {
     span = bone_forecast(notes, part, diet)
     expect span.least <= kennel.dogs[trestle].body().bone(part) <= span.most
+  }
+}
+
+test "a puppy's chance is the share of the possible tosses that would suit" (
+  seed: Int,
+  diet: Diet,
+) {
+  var kennel = with_a_puppy(seed), rng = random.new(seed)
+  kennel.tend(trestle, :measure)
+  ends = possible_genes(kennel).flat_map(genes => possible_ends(kennel, genes, diet))
+  close_fit = newcomer_for(ends[0], 0, 0, edit rng)
+  for home in Resident.all.map(resident => home_of(resident, 0)) + [close_fit] {
+    suited = ends.count(body => home.accepts(body))
+    percent = if suited == 0 { 0 } else { max(1, 100 * suited / ends.size) }
+    expect chance_of_suiting(notes_on(kennel.dogs, trestle), home, diet) == percent
   }
 }

@@ -7,6 +7,7 @@ import ../rules/dog { Dog, DogId }
 import ../rules/looks { longest_name }
 import ./care_controls { CareControls }
 import ./growth_chart { GrowthChart, Legend }
+import ./puppy_forecast { Chances, PuppyForecast }
 import ./resident_choice { ResidentChoice }
 
 pub view DogCard(id: DogId) {
@@ -22,6 +23,11 @@ pub view DogCard(id: DogId) {
         chosen={@dog.meant_for}
         on.choose={game.tend(id, :mean_for(value))}
       />
+      if not @dog.is_grown()
+          and @dog.meant_for is some(resident)
+          and game.kennel.waiting_home(resident) is some(household) {
+        <Chances id={id} household={household}/>
+      }
     </div>
     <div>
       <header>
@@ -33,6 +39,7 @@ pub view DogCard(id: DogId) {
       </header>
       <GrowthChart id={id}/>
       <Legend/>
+      if not @dog.is_grown() { <PuppyForecast id={id}/> }
     </div>
     <div><CareControls id={id}/></div>
   </section>
