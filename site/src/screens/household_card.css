@@ -7,3 +7,5 @@ header { display: flex; align-items: center; gap: 0.7rem }
 .kind { font-size: 0.66rem; letter-spacing: 0.06em; text-transform: uppercase }
 .demand { display: block; font-size: 0.8rem }
 .reading { position: relative; display: flex; align-items: center; gap: 0.2rem; font-weight: 700; white-space: nowrap }
+.foreseen { flex-direction: column; align-items: end; gap: 0 }
+.foreseen small { color: inherit; font-size: 0.8rem; font-weight: 400 }

@@ -4,9 +4,11 @@ import ../game
 import ../navigation
 import ../rules/body { Body }
 import ../rules/dog { DogId }
+import ../rules/forecast { measure_forecast, verdict }
 import ../rules/households { Household }
 import ../rules/hurdles { Hurdle }
 import ../rules/news { listing }
+import ../rules/notebook { notes_on }
 import ../rules/residents { Resident }
 import ./visit
 
@@ -30,7 +32,11 @@ pub view HouseholdCard(household: Household, visitor: DogId?) {
     }
     <ul>
       for i, hurdle in household.hurdles key i {
-        <HurdleLine hurdle={hurdle} body={visitor.map(id => game.dogs[id].taped())}/>
+        if visitor is some(id) and not game.dogs[id].is_grown() {
+          <ForecastLine hurdle={hurdle} id={id}/>
+        } else {
+          <HurdleLine hurdle={hurdle} body={visitor.map(id => game.dogs[id].taped())}/>
+        }
       }
     </ul>
     if visitor is some(id) { <VisitButton household={household} id={id}/> }
@@ -85,5 +91,23 @@ pub view HurdleLine(hurdle: Hurdle, body: Body?) {
         </span>
       </span>
     }
+  </ListedItem>
+}
+
+// How a growing puppy will do at a hurdle once it's grown.
+view ForecastLine(hurdle: Hurdle, id: DogId) {
+  live notes = notes_on(game.dogs, id)
+  live diet = game.dogs[id].care.diet
+  live outcome = verdict(@notes, hurdle, @diet)
+
+  <ListedItem hurdle={hurdle}>
+    <span
+      class="reading foreseen"
+      class.good={@outcome is :will_pass}
+      class.bad={@outcome is :will_fail}
+    >
+      "{measure_forecast(@notes, hurdle.fixture.measure, @diet).words()} cm"
+      <small>" {@outcome.label}"</small>
+    </span>
   </ListedItem>
 }

@@ -1,4 +1,5 @@
-// The households that are waiting, each held up against one dog's last measurements.
+// The households that are waiting, each held up against one dog's last measurements, or its
+// forecast if it's still growing.
 import icons { Icon }
 import ../art/figure { Portrait }
 import ../game
@@ -7,6 +8,7 @@ import ../rules/dog { DogId }
 import ./dog_card { tape_note }
 import ./finale { Finale }
 import ./household_card { HouseholdCard }
+import ./puppy_forecast { ForecastTerms }
 import ./street { Street }
 import ./yard { condition }
 
@@ -55,10 +57,18 @@ view DogsOnLeads(selected: DogId) {
   </div>
   if not @dog.is_measured() {
     <p class="stale">
-      <span>"{tape_note(@dog)}. {@dog.name} may have grown out of the figures below."</span>
+      <span>
+        "{tape_note(@dog)}. {@dog.name} may have grown "
+        if @dog.is_grown() {
+          "out of the figures below."
+        } else {
+          "since, so measuring could narrow the forecast."
+        }
+      </span>
       <button class="small" on.click={game.tend(selected, :measure)}>
         <Icon name={icons.ruler}/>"Measure"
       </button>
     </p>
   }
+  if not @dog.is_grown() { <ForecastTerms id={selected}/> }
 }

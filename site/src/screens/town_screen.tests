@@ -1,4 +1,7 @@
+import json
 import test_tabs { css, open_tab }
+import ../rules/kennel { Kennel }
+import ./resident_choice { mean, saved_in }
 
 with test_tabs
 
@@ -21,7 +24,45 @@ test "old figures are marked as old, and can be taken again in town" {
   tab.click("Town")
   tab.click("Next month")
   expect tab.has_text(css(".stale"), "Measured 1 month ago. Pip may have grown")
-  expect tab.texts(css(".reading"))[1] == "30 cm passes"
+  expect tab.texts(css(".reading"))[1] == "59–103 cm will fail"
   tab.click("Measure")
-  expect tab.count(css(".stale")) == 0 and tab.texts(css(".reading"))[1] == "36 cm passes"
+  expect tab.count(css(".stale")) == 0 and tab.texts(css(".reading"))[1] == "60–102 cm will fail"
+}
+
+test "a grown dog is shown as it was last measured, until it's measured again" {
+  tab = open_tab("/")
+  tab.type("Bed", "50")
+  for _ in 0..12 { tab.click("Next month") }
+  tab.click("Town")
+  expect tab.has_text(css(".stale"), "Pip may have grown out of the figures below.")
+  expect tab.texts(css(".reading"))[1] == "30 cm passes" and tab.count(css(".terms")) == 0
+  tab.click("Measure")
+  expect tab.texts(css(".reading"))[1] == "102 cm fails"
+}
+
+test "a growing puppy is judged by its forecast" {
+  tab = open_tab("/")
+  tab.click("Town")
+  expect tab.texts(css(".reading"))[3..6]
+    == ["60–102 cm will pass", "34–76 cm might pass", "60–102 cm might pass"]
+  for step in ["Kennel", "Light"] { tab.click(step) }
+  tab.type("Bed", "180")
+  tab.click("Town")
+  expect tab.texts(css(".reading"))[5] == "55–90 cm will fail"
+  expect tab.has_text(css(".terms"), "if kept comfortable on light meals. Pip is uncomfortable")
+}
+
+test "a Pip whose legs are really due to stop at 5 months shows all the same figures" {
+  (tab, other) = (open_tab("/"), open_tab("/", browser: "elsewhere"))
+  save = json.encode(Kennel()).replace(`{"start":0,"stop":12}`, `{"start":0,"stop":5}`)
+  other.store(:unsent, "kennel", save)
+  mean(tab, "Pip", "Mr Longfellow")
+  mean(other, "Pip", "Mr Longfellow")
+  expect saved_in(tab).dogs[4].genes.legs.stop == 12
+    and saved_in(other).dogs[4].genes.legs.stop == 5
+  for step in ["Town", "Kennel", "Light", "Town"] {
+    tab.click(step)
+    other.click(step)
+    expect tab.screen() == other.screen()
+  }
 }
