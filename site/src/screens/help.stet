@@ -18,12 +18,24 @@ pub view Help(on.close) {
       "Eight genes say when legs, back, ears and muzzle start and stop growing. Each comes from one parent, and you may pick three."
     </p>
     <p>
+      <b>"Breed for. "</b>
+      "Choose a resident on Pairing to see the chance at each thing that they list, and up to three pairs to try. “Up to” is the best that the right picks can give, and finding those is up to you. If no pair has a chance, you’re shown the nearest."
+    </p>
+    <p>
+      <b>"Meant for. "</b>
+      "Twins that you breed for somebody are meant for them, and start on the diet that the odds name. You can change that on any dog’s card. It’s only a reminder: any dog that passes may go to any home."
+    </p>
+    <p>
       <b>"Feed. "</b>
       "A month’s meals change only the parts that are growing in that month, so a well-timed diet can stretch one part and spare another."
     </p>
     <p>
       <b>"Measure. "</b>
-      "That brings your figures up to date, and shows what will grow this month. Refit beds and ramps as you go, since an uncomfortable puppy eats lightly."
+      "That brings your figures up to date, and shows what will grow this month. Refit beds and ramps as you go, since an uncomfortable puppy eats lightly. “Measure and refit everyone” does both at once, and leaves comfortable beds and all meals alone."
+    </p>
+    <p>
+      <b>"Forecast. "</b>
+      "A puppy’s card shows how long each bone could end up, if it’s kept comfortable on the same meals, and Town shows what it will pass, might pass or will fail. Measuring narrows the ranges. If it’s meant for somebody, this month’s measurement also gives its chance on each diet."
     </p>
     <p>
       <b>"Visit. "</b>
