@@ -58,18 +58,20 @@ fn words(promise: Promise) -> Text {
 
 // There are no outcomes until two dogs are chosen.
 pub view WishList(household: Household, outcomes: [Genes]) {
-  live diet = if outcomes.is_empty() { none } else { some(odds(household, outcomes).diet) }
+  live overall = if outcomes.is_empty() { none } else { some(odds(household, outcomes)) }
 
   <div class="wish-list">
     <h3>"{household.who.title()}’s list"</h3>
-    if @diet is some(diet) {
-      <p>"Each puppy’s chance of passing, on {diet.name} meals"</p>
+    if @overall is some(overall) {
+      <p>
+        "On {overall.diet.name} meals, each puppy’s chance of passing it all is {overall.percent}%."
+      </p>
     }
     <ul>
       for i, hurdle in household.hurdles key i {
         <ListedItem hurdle={hurdle}>
-          if @diet is some(diet) {
-            percent = chance_of_passing(hurdle, outcomes, diet)
+          if @overall is some(overall) {
+            percent = chance_of_passing(hurdle, outcomes, overall.diet)
             <b class="percent" class.good={percent == 100} class.bad={percent == 0}>"{percent}%"</b>
           }
         </ListedItem>

@@ -1,4 +1,6 @@
+import json
 import test_tabs { BrowserTab, css, open_tab }
+import ../rules/families { random_family }
 import ./resident_choice {
   give_bolster_away_unheard, give_bolster_to_the_captain, mean, raise, saved_in,
 }
@@ -22,12 +24,13 @@ test "a resident's list shows the pair's chance at each item" {
   breed_for(tab, "Mr Longfellow")
   expect tab.texts(css(".wish-list b"))
     == ["Front door", "100%", "Stairs", "50%", "Walker’s hand", "0%"]
-  expect odds_shown(tab)[1] == "0%" and tab.has_text(css(".wish-list"), "on regular meals")
+  expect odds_shown(tab)[1] == "0%" and tab.has_text(css(".wish-list"), "On regular meals")
 
   tab.click("Spindle")
   expect tab.texts(css(".wish-list b")) == ["Front door", "Stairs", "Walker’s hand"]
   tab.click("Duchess")
   expect tab.texts(css(".percent")) == ["100%", "50%", "25%"]
+  expect tab.is_visible("On regular meals, each puppy’s chance of passing it all is 25%.")
   expect odds_shown(tab)[1] == "25% on regular meals"
 }
 
@@ -159,4 +162,51 @@ test "a grown puppy is suggested, but never with a parent or its twin" {
   breed_for(tab, "Mr Longfellow")
   expect suggested(tab)
     == ["Marigold × Duchess up to 100%", "Bolster × Pip up to 100%", "Spindle × Pip up to 100%"]
+}
+
+test "an earlier save with 50 dogs loads with no dog meant for anybody, and all this fits 320 px" {
+  set_time_limit(2m)
+  var kennel = random_family(50, 1)
+  for i, id in kennel.boarders() {
+    kennel.tend(id, :rename("M".repeat(i).pad_end(14, fill: 'W')))
+  }
+
+  save = json.encode(kennel)
+  expect kennel.dogs.size == 50 and not save.contains("meant_for")
+
+  tab = open_tab("/")
+  tab.resize(320, 568)
+  tab.store(:unsent, "kennel", save)
+  tab.reload()
+  expect tab.count(css(".alert")) == 0 and tab.count(css(".bones dd")) == 4
+  resident = tab.texts(css("option"))[1]
+  tab.click("Town")
+  expect tab.count(css(".intended")) == 0
+  tab.click("Breed for {resident}")
+  expect suggested(tab).size == 3
+  tab.click("Kennel")
+  tab.type("Meant for", resident)
+  tab.type("Bed", "180")
+  for screen in ["Kennel", "Pairing", "Town"] {
+    tab.click(screen)
+    expect not tab.overflows_horizontally(css("html"))
+  }
+}
+
+test "the keyboard can choose a resident, and suggestions with the widest names fit 320 px" {
+  set_time_limit(2m)
+  tab = open_tab("/")
+  tab.resize(320, 568)
+  for (dog, letter) in [("Marigold", "W"), ("Bolster", "M")] {
+    tab.click(dog)
+    tab.type("Name", letter.repeat(14))
+  }
+
+  tab.press_in("Meant for", "down")
+  expect saved_in(tab).dogs[1].meant_for == :bargee and tab.is_focused("Meant for")
+  tab.click("Pairing")
+  tab.press_in("Breed for", "down")
+  expect suggested(tab).size == 3 and tab.is_focused("Breed for")
+  expect not tab.overflows_horizontally(css("html"))
+    and not tab.overflows_horizontally(css(".breed-for"))
 }

@@ -39,9 +39,13 @@ pub view DogCard(id: DogId) {
       </header>
       <GrowthChart id={id}/>
       <Legend/>
+    </div>
+    <div>
+      <CareControls id={id}/>
+
+      // This comes last, so that its warning doesn't move a slider that's being dragged.
       if not @dog.is_grown() { <PuppyForecast id={id}/> }
     </div>
-    <div><CareControls id={id}/></div>
   </section>
 }
 

@@ -30,6 +30,9 @@ pub view HouseholdCard(household: Household, visitor: DogId?) {
     if not @intended.is_empty() {
       <p class="intended">"Meant for this home: " <b>{listing(@intended)}</b></p>
     }
+    if @who is :resident(resident) {
+      <button class="link" on.click={breed_for(resident)}>"Breed for {resident.title}"</button>
+    }
     <ul>
       for i, hurdle in household.hurdles key i {
         if visitor is some(id) and not game.dogs[id].is_grown() {
@@ -40,9 +43,6 @@ pub view HouseholdCard(household: Household, visitor: DogId?) {
       }
     </ul>
     if visitor is some(id) { <VisitButton household={household} id={id}/> }
-    if @who is :resident(resident) {
-      <button class="link" on.click={breed_for(resident)}>"Breed for {resident.title}"</button>
-    }
   </article>
 }
 

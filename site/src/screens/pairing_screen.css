@@ -1,5 +1,5 @@
 .bars { --bar-height: 5px; display: grid; gap: 2px; width: 100% }
-.match { display: grid; grid-template-columns: minmax(0, 7fr) minmax(0, 4fr); gap: 0.8rem }
+.match { display: grid; grid-template-columns: minmax(0, 7fr) minmax(0, 4fr); align-items: start; gap: 0.8rem }
 .match section { display: flex; flex-direction: column; gap: 0.6rem }
 footer { display: flex; flex-wrap: wrap; align-items: center; gap: 0.5rem 1rem; margin-top: auto; padding-top: 0.5rem }
 .picks-left { margin-right: auto }
