@@ -1,9 +1,11 @@
 // How a growing puppy could end up, if it's kept comfortable on one diet from now on.
-import ./body { Body, Diet, Measure, monthly_gain }
+import ./body { Body, Diet, Measure, is_one_month, monthly_gain }
+import ./dog { Dog, DogId }
 import ./genes { Genes, Part, last_stop }
 import ./households { Household }
 import ./hurdles { Hurdle }
-import ./notebook { Notes }
+import ./kennel { Kennel }
+import ./notebook { Notes, notes_on }
 import ./odds { Plan, percent_of }
 import ./pairing { Picks }
 
@@ -13,6 +15,8 @@ pub data Span { least: Int, most: Int }
 pub fn Span.words(self) -> Text {
   if @least == @most { "{@least}" } else { "{@least}–{@most}" }
 }
+
+spec fn Span.has(self, cm: Int) -> Bool { @least <= cm <= @most }
 
 fn Span.plus(self, other: Span) -> Span {
   Span { least: @least + other.least, most: @most + other.most }
@@ -49,14 +53,20 @@ fn Formula.of(self, body: Body) -> Int {
   @legs * body.legs + @back * body.back + @ears * body.ears + @muzzle * body.muzzle + @extra
 }
 
-fn part_change(notes: Notes, part: Part, sign: Sign, age: Int, meal: Diet) -> Span {
+fn part_change(notes: Notes, part: Part, sign: Sign, age: Size, meal: Diet) -> Span {
   change = sign * monthly_gain(part, meal)
   a = if notes.shortest.schedule(part).grows_at(age) { change } else { 0 }
   b = if notes.longest.schedule(part).grows_at(age) { change } else { 0 }
   Span { least: min(a, b), most: max(a, b) }
 }
 
-fn meal_change(notes: Notes, formula: Formula, age: Int, meal: Diet) -> Span {
+fn meal_change(notes: Notes, formula: Formula, age: Size, meal: Diet) -> Span {
+  claim every dog: Dog {
+    if dog.genes.come_from(notes.shortest, notes.longest) and grew_on(dog, meal, age) {
+      result.has(formula.of(body_at(dog, age + 1)) - formula.of(body_at(dog, age)))
+    }
+  }
+
   part_change(notes, :legs, formula.legs, age, meal)
     .plus(part_change(notes, :back, formula.back, age, meal))
     .plus(part_change(notes, :ears, formula.ears, age, meal))
@@ -64,7 +74,13 @@ fn meal_change(notes: Notes, formula: Formula, age: Int, meal: Diet) -> Span {
 }
 
 // A month that has gone by since the last measurement may have been any meal.
-fn month_change(notes: Notes, formula: Formula, age: Int, diet: Diet) -> Span {
+fn month_change(notes: Notes, formula: Formula, age: Size, diet: Diet) -> Span {
+  claim every dog: Dog {
+    if could_become(notes, dog, diet) {
+      result.has(formula.of(body_at(dog, age + 1)) - formula.of(body_at(dog, age)))
+    }
+  }
+
   if age >= notes.age { return meal_change(notes, formula, age, diet) }
   meal_change(notes, formula, age, :light)
     .or_else(meal_change(notes, formula, age, :regular))
@@ -72,9 +88,19 @@ fn month_change(notes: Notes, formula: Formula, age: Int, diet: Diet) -> Span {
 }
 
 fn forecast(notes: Notes, formula: Formula, diet: Diet) -> Span {
+  claim every dog: Dog {
+    if could_become(notes, dog, diet) { result.has(formula.of(dog.body())) }
+  }
+
   taped = formula.of(notes.taped)
   var span = Span { least: taped, most: taped }
-  for age in notes.taped_at..last_stop { span = span.plus(month_change(notes, formula, age, diet)) }
+  for age in notes.taped_at..last_stop {
+    invariant every dog: Dog {
+      if could_become(notes, dog, diet) { span.has(formula.of(body_at(dog, age))) }
+    }
+
+    span = span.plus(month_change(notes, formula, age, diet))
+  }
 
   span
 }
@@ -122,4 +148,47 @@ fn grown_from(notes: Notes, genes: Genes, diet: Diet) -> Body {
   for age in notes.taped_at..last_stop { body = body.a_month_on(genes, age, diet) }
 
   body
+}
+
+spec fn body_at(dog: Dog, age: Int) -> Body {
+  require age >= 0
+
+  dog.history[min(age, dog.months_grown())]
+}
+
+spec fn grew_on(dog: Dog, meal: Diet, age: Size) -> Bool {
+  is_one_month(body_at(dog, age), body_at(dog, age + 1), dog.genes, age, meal)
+}
+
+// The dog is grown, and ate this diet in every month from that age on.
+spec fn was_raised_on(dog: Dog, diet: Diet, since: Size) -> Bool {
+  dog.is_grown() and every age in since..dog.months_grown() { grew_on(dog, diet, age) }
+}
+
+spec fn could_become(notes: Notes, dog: Dog, diet: Diet) -> Bool {
+  was_raised_on(dog, diet, notes.age)
+    and dog.history.get(notes.taped_at) == notes.taped
+    and dog.genes.come_from(notes.shortest, notes.longest)
+}
+
+// `grown` is the puppy once it has been kept comfortable to the end, and so has eaten what's
+// served.
+pub proof fn a_forecast_is_never_wrong(
+  kennel: Kennel,
+  id: DogId,
+  grown: Dog,
+  diet: Diet,
+  part: Part,
+  hurdle: Hurdle,
+) {
+  require id < kennel.dogs.size and grown.genes == kennel.dogs[id].genes
+  require every age, body in kennel.dogs[id].history { grown.history.get(age) == body }
+  require was_raised_on(grown, diet, kennel.dogs[id].months_grown())
+
+  spec notes = notes_on(kennel.dogs, id)
+  spec measure = hurdle.fixture.measure
+  claim bone_forecast(notes, part, diet).has(grown.body().bone(part))
+  claim measure_forecast(notes, measure, diet).has(grown.body().measure(measure))
+  claim if verdict(notes, hurdle, diet) is :will_pass { hurdle.passes(grown.body()) }
+  claim if verdict(notes, hurdle, diet) is :will_fail { not hurdle.passes(grown.body()) }
 }

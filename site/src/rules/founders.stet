@@ -33,7 +33,7 @@ pub fn first_dogs() -> List<Dog> {
 
 fn founder(name: Str, genes: Genes, looks: Looks) -> Dog {
   claim result.parents is none and result.genes == genes and not result.is_placed()
-  claim result.is_grown() and result.born == founders_born
+  claim result.is_grown() and result.born == founders_born and result.meant_for is none
 
   var dog = Dog(name, none, genes, looks, founders_born)
   for age in 0..last_stop {

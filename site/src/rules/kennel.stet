@@ -417,16 +417,22 @@ pub fn Kennel.pair(
     }
   }
 
-  // They're newborn, in the kennel and meant for whoever they were bred for, and nothing else
-  // changes.
+  // They're newborn, in the kennel and meant for whoever they were bred for.
   claim every id in old @dogs.size..@dogs.size {
-    @dogs[id].born == @month and @dogs[id].home is none
+    @dogs[id].born == @month and @dogs[id].home is none and @dogs[id].meant_for == meant_for
   }
 
+  // They start on the diet that the odds name, or on regular meals if they're meant for nobody.
   claim every id in old @dogs.size..@dogs.size {
-    @dogs[id].meant_for == meant_for and if meant_for is none { @dogs[id].care.diet is :regular }
+    plan = Plan { first: old @dogs[first].genes, second: old @dogs[second].genes, picks }
+    if meant_for is some(resident) and old @waiting_home(resident) is some(household) {
+      @dogs[id].care.diet == odds(household, plan.outcomes()).diet
+    } else {
+      @dogs[id].care.diet is :regular
+    }
   }
 
+  // Nothing else changes.
   claim every id in 0..old @dogs.size { @dogs[id] == old @dogs[id] }
   claim @waiting == old @waiting and @month == old @month
 

@@ -82,7 +82,9 @@ pub proof fn notes_hold_only_the_tape_and_chart(
   require dogs[id].measured_at == others[other].measured_at
     and dogs[id].taped() == others[other].taped()
   require every part: Part { timing(dogs, id, part) == timing(others, other, part) }
-  claim notes_on(dogs, id) == notes_on(others, other)
+  claim if notes_on(dogs, id) returns these and notes_on(others, other) returns those {
+    these == those
+  }
 }
 
 // Which parent gave each of a part's two genes. A founder has no parents on record.
