@@ -5,7 +5,7 @@ A game in a web page. You breed imaginary dogs by choosing when their legs, back
 It's written in Stet, and drawn in HTML and SVG. Stet's pages are experimental, and this one has been tried only in Chromium.
 
     stet run --watch    # serves the page, and needs Node 22.15 or later
-    stet test
+    stet test --scripts
     stet prove
 
 ## How to play
@@ -16,7 +16,7 @@ It's written in Stet, and drawn in HTML and SVG. Stet's pages are experimental, 
 - **Names.** A dog can be renamed until it has a home. It can't take a name that another dog in the record has, whatever the capitals or the spaces at the ends. While the field is blank or holds such a name, the dog has the one from before the edit, unless another tab has given that away meanwhile, when it keeps the last free one that was typed. Two dogs that share a name in an older save may keep it, with no message, and change its capitals. A new name for one of those is saved when you press Enter or leave the field or the page, and for other dogs at each key.
 - **Pairing.** Choose two grown, measured dogs, and pick the parent for up to three of the eight genes. Chance decides the rest. Twins arrive at once, if two of the eight beds are free. Close kin can't be paired, but dogs that have homes can, so no gene is ever lost.
 - **Breed for.** Choose a waiting resident on Pairing, or from their card in Town, to see the pair's chance at each item on their list. The twins are meant for them, and start on the diet that the odds name, or regular at 0%. Up to three pairs are suggested, whether or not beds are free, by the best odds that three picks can give. If none has a chance, they're the nearest, by the fewest centimetres that a puppy would miss by over the whole list. Ties go by the record's order. Choosing one clears the picks. Like the picks, the resident belongs to one tab and isn't saved. It returns to nobody when they get a dog, or a new kennel starts.
-- **Town.** Compare a dog with each household's list, and take it on a trial visit. A growing puppy shows its forecast for each item, with "will pass", "might pass" or "will fail". Each month a newcomer arrives for one grown dog that nobody suits. Newcomers don't count toward the twelve, and leave when no dog in the kennel suits them.
+- **Town.** Compare a dog with each household's list, and take it on a trial visit. A growing puppy shows its forecast for each item, with "will pass", "might pass" or "will fail". An item that two bones decide can have a narrower range than theirs suggest, since parts that grow in the same month share a meal. Each month a newcomer arrives for one grown dog that nobody suits. Newcomers don't count toward the twelve, and leave when no dog in the kennel suits them.
 - **Family record.** It has every dog, with its parents, its growth and its home. In the tree, a line touches only the parent and the puppy that it joins. Lines may cross, but run together only from one parent or to one litter. Choosing a dog marks the lines to its parents and its puppies. The tree opens on the chosen dog, with names of at least 11 px, and does so again if its frame or its own size changes. Drag it or use the arrow keys, and zoom out to see everyone. It moves to any dog that's chosen or tabbed to.
 
 The kennel is saved in the browser, where it's shared by the tabs and outlasts a crash. *Start a new kennel* asks first, and then erases the kennel and its record, and ends any visit or half-made pairing in every tab. A save that can't be read, or that fails the checks below, gives way to an older one if there is one, or else to a new kennel, and the page says so.
@@ -41,8 +41,13 @@ These are proved in site/src/rules, and the tree's in art/pedigree.stet. The fir
 - **No renaming, birth or other move gives a dog a name that another has.** A dog in the kennel always gets the name that's typed, trimmed, if that's free or its own, and isn't blank. Stet's `unicode.name_key` decides which names count as the same. That the field remembers the old name, and that a second tab's edit is tried on the newest save, is only tested.
 - **A household gets one dog.** It stops waiting once it has it, and never comes back. A resident doesn't leave before then.
 - **A month gives each puppy exactly one month's growth,** in the parts that are due at its own age. It grows by the meal that's served if its bed and ramp fit its real body, and by a light one otherwise. A grown dog doesn't change.
-- **Two dogs can be paired just when** both are grown, each either has a home or is measured and comfortable, no more than three genes are picked, two of the eight beds are free, and they aren't close kin. That means the same dog, a parent and its puppy, or two that share even one parent.
-- **Tending or placing a dog changes no other dog,** nor its own body. Pairing changes no dog that's already there. A chore, pairing or placing that's refused changes nothing. Refitting a freshly measured dog makes it comfortable.
+- **Two dogs can be paired just when** both are grown, each either has a home or is measured and comfortable, no more than three genes are picked, two of the eight beds are free, any resident that they're bred for is waiting, and they aren't close kin. That means the same dog, a parent and its puppy, or two that share even one parent.
+- **Tending or placing a dog changes no other dog,** nor its own body, except that no dog stays meant for a resident who has got one. Pairing changes no dog that's already there. A chore, pairing or placing that's refused changes nothing. Refitting a freshly measured dog makes it comfortable. *Measure and refit everyone* leaves every dog in the kennel measured, comfortable and on the same meals, and doesn't touch a comfortable dog's bed or ramp.
+- **A forecast is never wrong.** A puppy that eats one diet from now on, as a comfortable one does, ends inside the range for each bone and each listed item, and every "will pass" and "will fail" comes true. That the ranges are no wider than they need be, and that "might pass" means that it could go either way, is only tested.
+- **Forecast figures and chances reveal nothing beyond the tape and growth chart.** They're worked out from notes on the puppy, which are the same for any two of one age with the same last measurement and chart. That the screens show just those figures is only tested.
+- **Only a dog in the kennel is ever meant for anybody, and only for a waiting resident.** That holds of every kennel that any tab can save. Any such dog can be meant for any such resident, or for nobody, which leaves its meals alone. Months and other chores don't change it.
+- **Twins are meant for whoever they were bred for,** and start on the diet that the odds name, or on regular meals if that's nobody. Which diet the odds name is only tested.
+- **At most three pairs are suggested, and each could be paired if beds were free.** That they're the best or the nearest, with the right figures, is only tested.
 - **After each month,** a resident is waiting unless all twelve have their dogs, and every waiting newcomer suits a grown dog in the kennel. Nobody who suits one has left. If a grown dog is left that nobody suits, a newcomer has just arrived for another. A newcomer's home passes the dog that it was made for.
 - **A move that was meant for one kennel is refused by a kennel with another stamp.** Giving each fresh start a random stamp is only tested.
 
@@ -56,13 +61,15 @@ These are proved in site/src/rules, and the tree's in art/pedigree.stet. The fir
 
 ### Checked when a save is read
 
-A save is tested against the claims on Kennel, Dog and Household, and set aside if it breaks one. So it's refused if it has no dogs, a gene from neither parent, growth that doesn't follow from a dog's genes and age, a list that isn't the household's, a dog that doesn't fit its home, a household with two dogs, a litter from close kin, or a ninth dog in the kennel. A save that's been edited by hand and still keeps those rules is read, even if a dog has been taken out of it.
+A save is tested against the claims on Kennel, Dog and Household, and set aside if it breaks one. So it's refused if it has no dogs, a gene from neither parent, growth that doesn't follow from a dog's genes and age, a list that isn't the household's, a dog that doesn't fit its home, a household with two dogs, a litter from close kin, a ninth dog in the kennel, or a dog that's meant for somebody though it has a home or they aren't waiting. A save that's been edited by hand and still keeps those rules is read, even if a dog has been taken out of it.
 
 This makes the tables of meals and residents part of the saved format. Changing one would turn old saves away, so `stet check` stops it until there's an upgrade (`stet doc HOW.migrate`).
 
 ### Only tested
 
 - That genes which aren't picked are a fair toss for each twin, and that the odds on the pairing screen match real litters.
+- A pair's "up to" or "misses by" figure, a forecast's exact ends, and a puppy's chances. Slow models try every set of picks, every toss and every unmeasured meal. The order of the suggestions is tested on random games, and the advice on examples.
+- That suggesting takes under a second with 50 dogs, which test/suggesting_speed.mjs times in Chromium. For a family that's built to be slow, it took about 0.13 s, and 0.4 s with 120 dogs.
 - That the game can be finished, which a test does by playing it, and that every odd dog gets a newcomer in the end.
 - That games of random moves don't panic, and that their saves read back the same, as does one from the game's first version. That a save with two dogs of one name loads and plays on.
 - That a visit's animation agrees with its verdict. For generated dogs, tests find where the paws, head, ears, nose or rump are at each kind of hurdle. At the water, the walker's hand, the nettles and the dust, they also measure one dog against the prop in Chromium, at an exact fit and a centimetre out.
@@ -75,4 +82,4 @@ This makes the tables of meals and residents part of the saved format. Changing 
 
 site/src/rules is the game, with no vars or views. art has the drawings, in centimetres, and screens has the views. game.stet holds the saved kennel, and every change goes through it.
 
-The page uses Stet's look, icons, tabs, dialog, toasts, data_table and zoomable. It leaves out tree_view, since an item there has one parent and a dog has two. It leaves out range_slider, since a bed needs only one thumb, and tooltips, since each explanation is printed where a phone can show it.
+The page uses Stet's look, icons, tabs, dialog, toasts, data_table and zoomable. It leaves out tree_view, since an item there has one parent and a dog has two. It leaves out range_slider, since a bed needs only one thumb, and tooltips, since each explanation is printed where a phone can show it. A resident is chosen with the browser's own select, and not with menus or combobox, since there are at most five plain options.
