@@ -8,10 +8,15 @@ It's written in Stet, and drawn in HTML and SVG. Stet's pages are experimental, 
     stet test --scripts
     stet prove
 
+## A question for the owner
+
+**Is a range right for a puppy whose date the growth chart doesn't show yet?** The ticket asks for one date, and in each of its cases the chart gives one. But a newborn Pip could be grown at 5, 7 or 12 months. The real date would give away an open gene, which a forecast must never do, and a guess might not come true. So such a puppy says "5–12 months to go".
+
 ## How to play
 
 - **Kennel.** Press *Next month* and watch the puppies grow. Meals affect only the parts that are growing that month. Measuring updates your figures, and shows which genes a puppy got. A dog whose bed or ramp is the wrong size eats lightly, and can't visit or be paired. *Measure and refit everyone* measures every dog, refits only the uncomfortable ones, and keeps their meals. The advice names a match: a dog with the resident that it's meant for, or else any resident, or else a newcomer. Ties go to the earlier dog, and then the earlier arrival.
 - **Forecast.** A growing puppy's card gives the least and greatest grown length of each bone, if it's kept comfortable on the meals now served, and warns if it's uncomfortable. It goes by the tape and the growth chart alone: each month since the last measurement may have been any meal, and each open gene may be either parent's. A puppy that's meant for somebody, and measured this month, also shows its chance of suiting them on each diet.
+- **The wait.** The forecast also gives the first month in which the puppy counts as grown, counted from this one: "Grown in March, year 2, in 7 months." Meals, beds and ramps make no difference. The wait is under its name in the yard and in Town, unless it needs a refit, and on Town's disabled visit buttons. While an open gene could change the date, they all give the earliest and the latest: "Grown between August, year 1 and March, year 2, in 5–12 months." Measuring narrows that, and so does a month at which the puppy could have stopped and didn't.
 - **Meant for.** Any dog in the kennel can be meant for a waiting resident, which leaves its meals alone. That's saved, and shows on both their cards. It reserves nothing, and ends when the dog gets a home or the resident gets a dog. A move for a resident who has stopped waiting is refused.
 - **Names.** A dog can be renamed until it has a home. It can't take a name that another dog in the record has, whatever the capitals or the spaces at the ends. While the field is blank or holds such a name, the dog has the one from before the edit, unless another tab has given that away meanwhile, when it keeps the last free one that was typed. Two dogs that share a name in an older save may keep it, with no message, and change its capitals. A new name for one of those is saved when you press Enter or leave the field or the page, and for other dogs at each key.
 - **Pairing.** Choose two grown, measured dogs, and pick the parent for up to three of the eight genes. Chance decides the rest. Twins arrive at once, if two of the eight beds are free. Close kin can't be paired, but dogs that have homes can, so no gene is ever lost.
