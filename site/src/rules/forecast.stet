@@ -1,4 +1,4 @@
-// How a growing puppy could end up, if it's kept comfortable on one diet from now on.
+// When a growing puppy will be grown, and how it could end up if it's kept comfortable on one diet.
 import ./body { Body, Diet, Measure, is_one_month, monthly_gain }
 import ./dog { Dog, DogId }
 import ./genes { Genes, Part, last_stop }
@@ -9,11 +9,15 @@ import ./notebook { Notes, notes_on }
 import ./odds { Plan, percent_of }
 import ./pairing { Picks }
 
-// Both ends are in centimetres, and both could really happen.
+// Both ends are in centimetres, or in months for a wait, and both could really happen.
 pub data Span { least: Int, most: Int }
 
 pub fn Span.words(self) -> Text {
   if @least == @most { "{@least}" } else { "{@least}–{@most}" }
+}
+
+pub fn Span.in_months(self) -> Text {
+  if @most == 1 { "1 month" } else { "{@words()} months" }
 }
 
 spec fn Span.has(self, cm: Int) -> Bool { @least <= cm <= @most }
@@ -148,6 +152,20 @@ fn grown_from(notes: Notes, genes: Genes, diet: Diet) -> Body {
   for age in notes.taped_at..last_stop { body = body.a_month_on(genes, age, diet) }
 
   body
+}
+
+// How long a puppy that's still growing has to go. It's a range while an open gene could change the
+// answer, since the real month would give that gene away.
+pub fn months_to_go(notes: Notes) -> Span {
+  most = notes.longest.grown_at() - notes.age
+  if notes.shortest.grown_at() > notes.age {
+    return Span { least: notes.shortest.grown_at() - notes.age, most }
+  }
+
+  // It has outlasted all the early stops, so some part is going on until its late one.
+  waits = Part.all.map(part => notes.longest.schedule(part).stop - notes.age)
+  least = waits.filter(wait => wait > 0).min() else panic("the puppy is still growing")
+  Span { least, most }
 }
 
 spec fn body_at(dog: Dog, age: Int) -> Body {

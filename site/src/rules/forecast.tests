@@ -114,3 +114,28 @@ test "a puppy's chance is the share of the possible tosses that would suit" (
     expect chance_of_suiting(notes_on(kennel.dogs, trestle), home, diet) == percent
   }
 }
+
+test "a wait is exactly as wide as the chart leaves it, for a puppy that's still growing" (
+  seed: Int,
+) {
+  var kennel = with_a_puppy(seed)
+  while not kennel.dogs[trestle].is_grown() {
+    age = kennel.month - kennel.dogs[trestle].born
+    waits = possible_genes(kennel).map(genes => genes.grown_at() - age)
+    wait = months_to_go(notes_on(kennel.dogs, trestle))
+    expect wait.just_holds(waits.filter(months => months > 0))
+    kennel.pass_month(0)
+  }
+}
+
+test "an unmeasured puppy's wait narrows as it outlasts each month at which it could have stopped" {
+  var kennel = Kennel(), waits = List<Text>()
+  for _ in 0..12 {
+    waits.push(months_to_go(notes_on(kennel.dogs, 4)).in_months())
+    kennel.pass_month(0)
+  }
+
+  expect waits[..7]
+    == ["5–12", "4–11", "3–10", "2–9", "1–8", "2–7", "1–6"].map(range => "{range} months")
+  expect waits[7..] == ["5 months", "4 months", "3 months", "2 months", "1 month"]
+}
