@@ -36,6 +36,7 @@ pub view Help(on.close) {
     <p>
       <b>"Forecast. "</b>
       "A puppy’s card shows how long each bone could end up, if it’s kept comfortable on the same meals, and Town shows what it will pass, might pass or will fail. Measuring narrows the ranges. If it’s meant for somebody, this month’s measurement also gives its chance on each diet."
+      " The card also says when it will be grown, and the months to go are under its name, as a range while an unknown gene could still change them."
     </p>
     <p>
       <b>"Visit. "</b>

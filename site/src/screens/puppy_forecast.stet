@@ -1,8 +1,10 @@
-// How a growing puppy could end up, and its chances with the resident that it's meant for.
+// When a growing puppy will be grown, how it could end up, and its chances with the resident that
+// it's meant for.
 import ../game
 import ../rules/body { Diet }
+import ../rules/calendar { date_of }
 import ../rules/dog { DogId }
-import ../rules/forecast { bone_forecast, chance_of_suiting }
+import ../rules/forecast { Span, bone_forecast, chance_of_suiting, months_to_go }
 import ../rules/genes { Part }
 import ../rules/households { Household }
 import ../rules/notebook { notes_on }
@@ -12,6 +14,7 @@ pub view PuppyForecast(id: DogId) {
 
   <div class="forecast">
     <h3>"Forecast"</h3>
+    <p class="due">{when_grown(months_to_go(@notes), game.kennel.month)}</p>
     <dl class="bones">
       for part in Part.all {
         <div>
@@ -22,6 +25,12 @@ pub view PuppyForecast(id: DogId) {
     </dl>
     <ForecastTerms id={id}/>
   </div>
+}
+
+fn when_grown(wait: Span, month: Int) -> Text {
+  (earliest, latest) = (date_of(month + wait.least), date_of(month + wait.most))
+  dates = if wait.least == wait.most { "in {latest}" } else { "between {earliest} and {latest}" }
+  "Grown {dates}, in {wait.in_months()}."
 }
 
 // What a forecast takes for granted, and a warning if that isn't so.

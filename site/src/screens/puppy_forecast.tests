@@ -1,5 +1,5 @@
 import test_tabs { BrowserTab, css, open_tab }
-import ./resident_choice { mean }
+import ./resident_choice { mean, raise }
 
 with test_tabs
 
@@ -36,4 +36,106 @@ test "a forecast widens until the puppy is measured, warns of discomfort, and co
   tab.click("Measure")
   expect tab.texts(css(".taped")) == ["75 cm", "42 cm", "12 cm", "17 cm"]
   expect tab.count(css(".forecast, .chances")) == 0
+}
+
+// It's then August, year 1.
+pub fn five_months_in() -> BrowserTab {
+  tab = open_tab("/")
+  raise(tab, 5)
+  tab
+}
+
+pub fn pair_for_six_months(tab: BrowserTab) {
+  for step in [
+    "Pairing",
+    "Spindle",
+    "Bolster",
+    "Legs stop at 5, from Bolster",
+    "Muzzle stop at 6, from Bolster",
+    "Back stop at 5, from Marigold",
+    "Pair them",
+  ] {
+    tab.click(step)
+  }
+}
+
+pub fn pair_for_twelve_months(tab: BrowserTab) {
+  for step in ["Pairing", "Legs stop at 12, from Marigold", "Pair them"] { tab.click(step) }
+}
+
+fn due(tab: BrowserTab, dog: Str) -> Text {
+  tab.click(dog)
+  tab.texts(css(".due")).join("")
+}
+
+test "a forecast counts down to the month in which the puppy is grown" {
+  tab = five_months_in()
+  for dog in ["Pip", "Button"] {
+    expect due(tab, dog) == "Grown in March, year 2, in 7 months."
+  }
+
+  expect due(tab, "Marigold") == ""
+  raise(tab, 6)
+  expect due(tab, "Pip") == "Grown in March, year 2, in 1 month."
+  raise(tab, 1)
+  expect tab.texts(css(".date")) == ["March, year 2"] and tab.count(css(".forecast")) == 0
+}
+
+test "twins whose parts all stop early are grown before an older puppy" {
+  tab = five_months_in()
+  pair_for_six_months(tab)
+  for _ in 0..2 {
+    for twin in ["Trestle", "Mop"] {
+      expect due(tab, twin) == "Grown in February, year 2, in 6 months."
+    }
+
+    tab.reload()
+  }
+
+  raise(tab, 5)
+  expect due(tab, "Mop") == "Grown in February, year 2, in 1 month."
+  raise(tab, 1)
+  expect tab.texts(css(".date")) == ["February, year 2"]
+  expect due(tab, "Trestle") == "" and due(tab, "Mop") == ""
+  expect due(tab, "Pip") == "Grown in March, year 2, in 1 month."
+}
+
+test "one late stop settles the date, and the wait counts from this month and not from the tape" {
+  tab = five_months_in()
+  pair_for_twelve_months(tab)
+  for twin in ["Trestle", "Mop"] {
+    expect due(tab, twin) == "Grown in August, year 2, in 12 months."
+  }
+
+  for _ in 0..3 { tab.click("Next month") }
+  for twin in ["Trestle", "Mop"] {
+    expect due(tab, twin) == "Grown in August, year 2, in 9 months."
+  }
+
+  expect due(tab, "Pip") == "Grown in March, year 2, in 4 months."
+}
+
+test "meals and beds make no difference to the date" {
+  tab = five_months_in()
+  for (meals, legs) in [("Light", "69"), ("Hearty", "83")] {
+    tab.click(meals)
+    expect bones(tab)[0] == legs and due(tab, "Pip") == "Grown in March, year 2, in 7 months."
+  }
+
+  tab.type("Bed", "20")
+  expect tab.has_text(css(".terms .bad"), "Pip is uncomfortable")
+  expect due(tab, "Pip") == "Grown in March, year 2, in 7 months."
+  for _ in 0..6 { tab.click("Next month") }
+  expect due(tab, "Pip") == "Grown in March, year 2, in 1 month."
+  tab.click("Next month")
+  expect tab.has_text(css(".bulletin"), "Pip has stopped growing.") and due(tab, "Pip") == ""
+}
+
+test "the date is a range until the chart settles it" {
+  tab = open_tab("/")
+  expect due(tab, "Pip") == "Grown between August, year 1 and March, year 2, in 5–12 months."
+  for _ in 0..5 { tab.click("Next month") }
+  expect due(tab, "Pip") == "Grown between October, year 1 and March, year 2, in 2–7 months."
+  tab.click("Measure")
+  expect due(tab, "Pip") == "Grown in March, year 2, in 7 months."
 }
