@@ -9,7 +9,7 @@ test "the kennel opens in March with four grown dogs and two puppies" {
   expect tab.texts(css(".boarder .name"))
     == ["Marigold", "Bolster", "Duchess", "Spindle", "Pip", "Button"]
   expect tab.texts(css(".boarder small"))
-    == ["grown", "grown", "grown", "grown", "growing", "growing"]
+    == ["grown", "grown", "grown", "grown", "5–12 months to go", "5–12 months to go"]
 }
 
 test "every quick press passes a month, and the kennel is there after a reload" {

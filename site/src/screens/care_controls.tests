@@ -24,7 +24,7 @@ test "an outgrown bed isn't mended by refitting it to an old measurement" {
   tab.click("Measure")
   tab.click("Refit to last measurement")
   expect tab.texts(css(".fit")) == ["72 cm, just right", "49 cm, just right"]
-  expect tab.texts(css(".boarder small"))[4..] == ["growing", "needs a refit"]
+  expect tab.texts(css(".boarder small"))[4..] == ["7 months to go", "needs a refit"]
 }
 
 test "the sliders resize the furniture, and a wrong size spoils a puppy's appetite" {

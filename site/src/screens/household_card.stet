@@ -4,7 +4,7 @@ import ../game
 import ../navigation
 import ../rules/body { Body }
 import ../rules/dog { DogId }
-import ../rules/forecast { measure_forecast, verdict }
+import ../rules/forecast { measure_forecast, months_to_go, verdict }
 import ../rules/households { Household }
 import ../rules/hurdles { Hurdle }
 import ../rules/news { listing }
@@ -56,7 +56,8 @@ view VisitButton(household: Household, id: DogId) {
   live dog = game.dogs[id]
 
   if not @dog.is_grown() {
-    <button disabled>"{@dog.name} is still growing"</button>
+    wait = months_to_go(notes_on(game.dogs, id))
+    <button disabled>"{@dog.name} can visit in {wait.in_months()}"</button>
   } else if not @dog.is_comfortable() {
     <button disabled>"{@dog.name} needs a refit first"</button>
   } else {

@@ -51,7 +51,7 @@ view DogsOnLeads(selected: DogId) {
       >
         <span class="picture"><Portrait body={boarder.body()} looks={boarder.looks}/></span>
         <b>{boarder.name}</b>
-        <small class.bad={not boarder.is_comfortable()}>{condition(boarder)}</small>
+        <small class.bad={not boarder.is_comfortable()}>{condition(id)}</small>
       </button>
     }
   </div>

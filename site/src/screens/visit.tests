@@ -31,7 +31,7 @@ test "puppies and uncomfortable dogs don't go on visits" {
   tab.click("Town")
   expect tab.texts(css(".household button:disabled"))[0] == "Bolster needs a refit first"
   tab.click("Pip")
-  expect tab.texts(css(".household button:disabled"))[0] == "Pip is still growing"
+  expect tab.texts(css(".household button:disabled"))[0] == "Pip can visit in 5–12 months"
 }
 
 test "a visit goes by the actual dog, whatever the old figures say" {

@@ -3,7 +3,9 @@ import ../art/bedroom { at_home }
 import ../art/figure { Figure }
 import ../art/seasons { Backdrop }
 import ../game
-import ../rules/dog { Dog, DogId }
+import ../rules/dog { DogId }
+import ../rules/forecast { months_to_go }
+import ../rules/notebook { notes_on }
 
 // These are in centimetres. The yard is drawn smaller once the dogs need more than its least width.
 const least_width = 640.0
@@ -34,19 +36,20 @@ pub view Yard(selected: DogId?, on.select: DogId) {
             <Figure shape={shape} looks={dog.looks} pose={at_home(dog)}/>
           </svg>
           <span class="name">{dog.name}</span>
-          <small class.unhappy={not dog.is_comfortable()}>{condition(dog)}</small>
+          <small class.unhappy={not dog.is_comfortable()}>{condition(id)}</small>
         </button>
       }
     </div>
   </div>
 }
 
-pub fn condition(dog: Dog) -> Text {
+pub fn condition(id: DogId) -> Text {
+  dog = game.dogs[id]
   if not dog.is_comfortable() {
     "needs a refit"
   } else if dog.is_grown() {
     "grown"
   } else {
-    "growing"
+    "{months_to_go(notes_on(game.dogs, id)).in_months()} to go"
   }
 }
