@@ -43,5 +43,5 @@ h3 { font-size: 1.2rem }
 .tile { display: grid; flex: 0 0 8.6rem; grid-template-columns: minmax(0, 1fr); justify-items: center; align-content: start; gap: 0.15rem; padding: 0.5rem 0.6rem 0.35rem; border: 1px solid var(--rule); border-radius: 12px; background: var(--sheet); text-align: center }
 .tile:enabled:hover { border-color: var(--ink) }
 .tile[aria-pressed=true] { border-color: var(--ink); background: #fdeec6; box-shadow: 0 0 0 1px var(--ink) }
-.tile b { font: 700 1rem var(--font-heading) }
+.tile b { font: 700 1rem var(--font-heading); overflow-wrap: anywhere }
 .tile .picture { width: 100%; height: 3.6rem }

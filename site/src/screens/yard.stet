@@ -26,7 +26,7 @@ pub view Yard(selected: DogId?, on.select: DogId) {
         left = (shape.nose() - shape.back - room - 6.0) / 2.0
         <button
           class="plain boarder"
-          style.width="{room / @width * 100.0}%"
+          style.--share={room / @width}
           aria-label={dog.name}
           aria-pressed={selected == id}
           on.click={on.select(id)}

@@ -1,5 +1,10 @@
+import json
 import test_tabs { BrowserTab, css, open_tab, wait }
-import ./puppy_forecast { five_months_in, pair_for_six_months }
+import ../rules/breeder { raise_and_place_everyone }
+import ../rules/genes { Gene }
+import ../rules/kennel { Kennel }
+import ../rules/pairing { Picks }
+import ./puppy_forecast { five_months_in, pair_for_six_months, pair_for_twelve_months }
 import ./resident_choice { raise }
 
 with test_tabs
@@ -76,4 +81,73 @@ test "a wait can end while Town is showing it" {
   for step in ["Town", "Next month"] { tab.click(step) }
   expect tab.texts(css(".tile small"))[4..] == ["grown", "grown"]
   expect tab.is_enabled("Visit Mr Longfellow")
+}
+
+// Each label is whole, inside its own dog's button, and clear of the next.
+fn expect_labels_to_fit(tab: BrowserTab) {
+  for (screen, dog) in [("Kennel", ".boarder"), ("Town", ".tile")] {
+    tab.click(screen)
+    (dogs, boxes) = (tab.bounding_boxes(css(dog)), tab.bounding_boxes(css("{dog} small")))
+    expect boxes.size == 8 and not tab.overflows_horizontally(css("html"))
+    for i, box in boxes {
+      expect not tab.overflows_horizontally(css("{dog}:nth-of-type({i + 1}) small"))
+      expect dogs[i].x <= box.x and box.x + box.width <= dogs[i].x + dogs[i].width
+      expect i == 0 or boxes[i - 1].x + boxes[i - 1].width + 4.0 <= box.x
+    }
+  }
+}
+
+test "newborn twins' waits can be read whole on the narrowest phone" {
+  set_time_limit(2m)
+  tab = five_months_in()
+  tab.resize(320, 568)
+  pair_for_twelve_months(tab)
+  expect labels(tab)[6..] == ["12 months to go", "12 months to go"]
+  frame = tab.bounding_box(css(".yard-frame"))
+  for box in tab.bounding_boxes(css(".boarder small"))[6..] {
+    expect frame.x < box.x and box.x + box.width < frame.x + frame.width
+  }
+
+  expect_labels_to_fit(tab)
+  for screen in ["Pairing", "Family record"] {
+    tab.click(screen)
+    expect not tab.overflows_horizontally(css("html"))
+  }
+}
+
+// Six very long dogs leave newborn twins the least room, and a range is the widest label.
+fn crowded_yard() -> Kennel {
+  var kennel = Kennel(), picks = Picks()
+  raise_and_place_everyone(edit kennel, :regular)
+  picks[Gene { part: :back, edge: :start }] = :second
+  picks[Gene { part: :back, edge: :stop }] = :first
+  picks[Gene { part: :muzzle, edge: :stop }] = :second
+  for seed in 0..3 { kennel.pair(1, 3, picks, seed) }
+  for _ in 0..12 {
+    kennel.pass_month(0)
+    kennel.measure_and_refit()
+  }
+
+  kennel.pair(0, 2, Picks(), 0)
+  kennel
+}
+
+test "in a crowded yard the labels stay apart, and the dogs stay at one scale on one line" {
+  set_time_limit(2m)
+  tab = open_tab("/")
+  tab.resize(each(320, 1280), 800)
+  tab.store(:unsent, "kennel", json.encode(crowded_yard()))
+  tab.type("Name", "W".repeat(14))
+  expect labels(tab)[6..] == ["5–12 months to go", "5–12 months to go"]
+
+  // Every drawing is the same height in centimetres.
+  drawings = tab.bounding_boxes(css(".boarder > svg"))
+  for drawing in drawings {
+    expect (drawing.height - drawings[0].height).abs() < 0.5
+      and (drawing.y - drawings[0].y).abs() < 0.5
+  }
+
+  expect_labels_to_fit(tab)
+  expect not tab.overflows_horizontally(css(".household:first-child button:disabled"))
+  expect not tab.overflows_horizontally(css(".tile[aria-pressed=true]"))
 }
