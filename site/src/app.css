@@ -24,3 +24,8 @@ footer { display: flex; flex-wrap: wrap; justify-content: center; gap: 0.2rem 0.
   .bar :global([role=tablist]) { width: 100%; justify-content: space-between }
   .bar :global([role=tab]) { font-size: 1rem }
 }
+
+/* The tabs share what room there is, with some to spare for a wider serif. */
+@media (width < 400px) {
+  .bar :global([role=tab]) { flex: 1 0 auto; justify-content: center; padding-inline: 0.25rem; font-size: min(1rem, 4.5vw) }
+}

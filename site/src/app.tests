@@ -96,6 +96,20 @@ test "every screen fits the narrowest phone, even with the widest names" {
   expect too_wide == []
 }
 
+test "all four tabs show whole on a narrow phone, in one row" {
+  set_time_limit(2m)
+  tab = open_tab("/")
+  for width in [320, 360, 400] {
+    tab.resize(width, 568)
+    (row, tabs) = (tab.bounding_box(css("[role=tablist]")), tab.bounding_boxes(role(:tab)))
+    expect tabs.size == 4 and not tab.overflows_horizontally(css("[role=tablist]"))
+    for i, box in tabs {
+      expect row.x <= box.x and box.x + box.width <= row.x + row.width and box.y == tabs[0].y
+      expect not tab.overflows_horizontally(css("[role=tab]:nth-child({i + 1})"))
+    }
+  }
+}
+
 test "nothing breaks under random use" {
   set_time_limit(5m)
   tab = open_tab("/")
