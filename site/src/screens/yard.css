@@ -8,7 +8,7 @@
 .boarder:hover svg { translate: 0 -3px }
 .shadow { fill: var(--ink); opacity: 0.14 }
 
-.name { max-width: var(--room); padding: 0 0.6em; overflow: hidden; border-radius: 1em; font: 700 1rem/1.4 var(--font-heading); text-overflow: ellipsis; white-space: nowrap }
+.name { max-width: max(var(--room), 5rem); padding: 0 0.6em; overflow: hidden; border-radius: 1em; font: 700 1rem/1.4 var(--font-heading); text-overflow: ellipsis; white-space: nowrap }
 [aria-pressed=true] .name { background: var(--ink); color: var(--sheet) }
-small { margin: 0 0.3em; border-radius: 1em; color: inherit; font-size: 0.75rem; line-height: 1.35; white-space: nowrap }
+small { margin: 0 0.6em; border-radius: 1em; color: inherit; font-size: 0.75rem; line-height: 1.35; white-space: nowrap }
 .unhappy { padding: 0 0.5em; background: var(--bad); color: white }
