@@ -163,8 +163,12 @@ pub fn months_to_go(notes: Notes) -> Span {
   }
 
   // It has outlasted all the early stops, so some part is going on until its late one.
-  waits = Part.all.map(part => notes.longest.schedule(part).stop - notes.age)
-  least = waits.filter(wait => wait > 0).min() else panic("the puppy is still growing")
+  var least = most
+  for part in Part.all {
+    wait = notes.longest.schedule(part).stop - notes.age
+    if wait > 0 { least = min(least, wait) }
+  }
+
   Span { least, most }
 }
 
@@ -209,4 +213,21 @@ pub proof fn a_forecast_is_never_wrong(
   claim measure_forecast(notes, measure, diet).has(grown.body().measure(measure))
   claim if verdict(notes, hurdle, diet) is :will_pass { hurdle.passes(grown.body()) }
   claim if verdict(notes, hurdle, diet) is :will_fail { not hurdle.passes(grown.body()) }
+}
+
+// `later` is the same kennel in this month or any after it, however the puppy has been kept.
+pub proof fn a_wait_always_comes_true(kennel: Kennel, id: DogId, later: Kennel) {
+  require id < kennel.dogs.size and not kennel.dogs[id].is_grown()
+  require id < later.dogs.size and later.month >= kennel.month
+  require later.dogs[id].genes == kennel.dogs[id].genes
+    and later.dogs[id].born == kennel.dogs[id].born
+
+  spec notes = notes_on(kennel.dogs, id)
+  spec wait = months_to_go(notes)
+  claim 1 <= wait.least <= wait.most <= 12
+  claim if later.month < kennel.month + wait.least { not later.dogs[id].is_grown() }
+  claim if later.month >= kennel.month + wait.most { later.dogs[id].is_grown() }
+
+  // It's a single month whenever the open genes can't change which month that is.
+  claim if notes.shortest.grown_at() == notes.longest.grown_at() { wait.least == wait.most }
 }
