@@ -16,7 +16,7 @@ It's written in Stet, and drawn in HTML and SVG. Stet's pages are experimental, 
 
 - **Kennel.** Press *Next month* and watch the puppies grow. Meals affect only the parts that are growing that month. Measuring updates your figures, and shows which genes a puppy got. A dog whose bed or ramp is the wrong size eats lightly, and can't visit or be paired. *Measure and refit everyone* measures every dog, refits only the uncomfortable ones, and keeps their meals. The advice names a match: a dog with the resident that it's meant for, or else any resident, or else a newcomer. Ties go to the earlier dog, and then the earlier arrival.
 - **Forecast.** A growing puppy's card gives the least and greatest grown length of each bone, if it's kept comfortable on the meals now served, and warns if it's uncomfortable. It goes by the tape and the growth chart alone: each month since the last measurement may have been any meal, and each open gene may be either parent's. A puppy that's meant for somebody, and measured this month, also shows its chance of suiting them on each diet.
-- **The wait.** The forecast also gives the first month in which the puppy counts as grown, counted from this one: "Grown in March, year 2, in 7 months." Meals, beds and ramps make no difference. The wait is under its name in the yard and in Town, unless it needs a refit, and on Town's disabled visit buttons. While an open gene could change the date, they all give the earliest and the latest: "Grown between August, year 1 and March, year 2, in 5–12 months." Measuring narrows that, and so does a month at which the puppy could have stopped and didn't.
+- **The wait.** The forecast also gives the first month in which the puppy counts as grown, counted from this one: "Grown in March, year 2, in 7 months." Meals, beds and ramps make no difference. The wait is under its name in the yard and in Town, unless it needs a refit, and on Town's disabled visit buttons. While an open gene could change the date, they all give the earliest and the latest: "Grown between August, year 1 and March, year 2, in 5–12 months." Measuring narrows that, and so does a month at which the puppy could have stopped and didn't. A label that's wider than its dog pushes the neighbours apart, so a crowded yard may scroll even in a wide window.
 - **Meant for.** Any dog in the kennel can be meant for a waiting resident, which leaves its meals alone. That's saved, and shows on both their cards. It reserves nothing, and ends when the dog gets a home or the resident gets a dog. A move for a resident who has stopped waiting is refused.
 - **Names.** A dog can be renamed until it has a home. It can't take a name that another dog in the record has, whatever the capitals or the spaces at the ends. While the field is blank or holds such a name, the dog has the one from before the edit, unless another tab has given that away meanwhile, when it keeps the last free one that was typed. Two dogs that share a name in an older save may keep it, with no message, and change its capitals. A new name for one of those is saved when you press Enter or leave the field or the page, and for other dogs at each key.
 - **Pairing.** Choose two grown, measured dogs, and pick the parent for up to three of the eight genes. Chance decides the rest. Twins arrive at once, if two of the eight beds are free. Close kin can't be paired, but dogs that have homes can, so no gene is ever lost.
@@ -49,7 +49,8 @@ These are proved in site/src/rules, and the tree's in art/pedigree.stet. The fir
 - **Two dogs can be paired just when** both are grown, each either has a home or is measured and comfortable, no more than three genes are picked, two of the eight beds are free, any resident that they're bred for is waiting, and they aren't close kin. That means the same dog, a parent and its puppy, or two that share even one parent.
 - **Tending or placing a dog changes no other dog,** nor its own body, except that no dog stays meant for a resident who has got one. Pairing changes no dog that's already there. A chore, pairing or placing that's refused changes nothing. Refitting a freshly measured dog makes it comfortable. *Measure and refit everyone* leaves every dog in the kennel measured, comfortable and on the same meals, and doesn't touch a comfortable dog's bed or ramp.
 - **A forecast is never wrong.** A puppy that eats one diet from now on, as a comfortable one does, ends inside the range for each bone and each listed item, and every "will pass" and "will fail" comes true. That the ranges are no wider than they need be, and that "might pass" means that it could go either way, is only tested.
-- **Forecast figures and chances reveal nothing beyond the tape and growth chart.** They're worked out from notes on the puppy, which are the same for any two of one age with the same last measurement and chart. That the screens show just those figures is only tested.
+- **A wait always comes true.** However a growing puppy is kept, it isn't grown before the earliest month of its wait, and is grown from the latest on. Those are one month if the chart's earliest and latest stops agree on it. That a range is no wider than it need be, and turning the wait into dates and labels, is only tested. A grown dog still has to be comfortable to visit.
+- **Forecast figures, waits and chances reveal nothing beyond the tape and growth chart.** They're worked out from notes on the puppy, which are the same for any two of one age with the same last measurement and chart. That the screens show just those figures is only tested.
 - **Only a dog in the kennel is ever meant for anybody, and only for a waiting resident.** That holds of every kennel that any tab can save. Any such dog can be meant for any such resident, or for nobody, which leaves its meals alone. Months and other chores don't change it.
 - **Twins are meant for whoever they were bred for,** and start on the diet that the odds name, or on regular meals if that's nobody. Which diet the odds name is only tested.
 - **At most three pairs are suggested, and each could be paired if beds were free.** That they're the best or the nearest, with the right figures, is only tested.
@@ -73,13 +74,14 @@ This makes the tables of meals and residents part of the saved format. Changing 
 ### Only tested
 
 - That genes which aren't picked are a fair toss for each twin, and that the odds on the pairing screen match real litters.
-- A pair's "up to" or "misses by" figure, a forecast's exact ends, and a puppy's chances. Slow models try every set of picks, every toss and every unmeasured meal. The order of the suggestions is tested on random games, and the advice on examples.
+- A pair's "up to" or "misses by" figure, a forecast's or a wait's exact ends, and a puppy's chances. Slow models try every set of picks, every toss and every unmeasured meal. The order of the suggestions is tested on random games, and the advice on examples.
 - That suggesting takes under a second with 50 dogs, which test/suggesting_speed.mjs times in Chromium. For a family that's built to be slow, it took about 0.13 s, and 0.4 s with 120 dogs.
 - That the game can be finished, which a test does by playing it, and that every odd dog gets a newcomer in the end.
 - That games of random moves don't panic, and that their saves read back the same, as does one from the game's first version. That a save with two dogs of one name loads and plays on.
 - That a visit's animation agrees with its verdict. For generated dogs, tests find where the paws, head, ears, nose or rump are at each kind of hurdle. At the water, the walker's hand, the nettles and the dust, they also measure one dog against the prop in Chromium, at an exact fit and a centimetre out.
 - That the tree opens with names of at least 11 px, that the chosen dog is in the frame and clear of the buttons, and that a mouse, a finger and the keys can reach far dogs. The tests use 6 to 120 dogs, and windows from 320 to 1920 px wide.
 - The rest of what the page shows: figures, growth charts, odds and the record. Most of the artwork has only been looked at.
+- That looking at a wait leaves the save alone. That at 320 px all four tabs show whole, and the dogs' labels stay apart, even in a yard of very long dogs.
 - Saving, two tabs at once, and fitting a phone. Surviving a crash rests on Stet's storage, and was tried by hand.
 - That the keyboard's focus stays clear of the top bar, and that the button which places a dog never appears where *Skip* or *Close* was.
 
