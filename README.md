@@ -43,19 +43,20 @@ These are proved in site/src/rules, and the tree's in art/pedigree.stet. The fir
 - **No bone shrinks with age.** At every age, each is at least as long as at any earlier one, and no month of a dog's history is ever rewritten.
 - **Dogs already placed stay in the family record.** No move removes a dog, or changes a placed one.
 - **The tree's layout has a card for every dog, joined to both its parents and no others.** No cards overlap, and each line keeps a gap from every card but the two that it joins. Two lines run together only from one parent or to one litter. Drawing that layout, with its rounded corners and its marked lines, is only tested.
-- **No renaming, birth or other move gives a dog a name that another has.** A dog in the kennel always gets the name that's typed, trimmed, if that's free or its own, and isn't blank. Stet's `unicode.name_key` decides which names count as the same. That the field remembers the old name, and that a second tab's edit is tried on the newest save, is only tested.
+- **No renaming, birth or other move gives a dog a name that another has.** A dog in the kennel always gets the name that's typed, trimmed, if that's free or its own, and isn't blank. Capitals and spaces at the ends make no difference, but a doubled space or an invisible character does, so two names can still look alike. That the field remembers the old name, and that a second tab's edit is tried on the newest save, is only tested.
 - **A household gets one dog.** It stops waiting once it has it, and never comes back. A resident doesn't leave before then.
 - **A month gives each puppy exactly one month's growth,** in the parts that are due at its own age. It grows by the meal that's served if its bed and ramp fit its real body, and by a light one otherwise. A grown dog doesn't change.
 - **Two dogs can be paired just when** both are grown, each either has a home or is measured and comfortable, no more than three genes are picked, two of the eight beds are free, any resident that they're bred for is waiting, and they aren't close kin. That means the same dog, a parent and its puppy, or two that share even one parent.
-- **Tending or placing a dog changes no other dog,** nor its own body, except that no dog stays meant for a resident who has got one. Pairing changes no dog that's already there. A chore, pairing or placing that's refused changes nothing. Refitting a freshly measured dog makes it comfortable. *Measure and refit everyone* leaves every dog in the kennel measured, comfortable and on the same meals, and doesn't touch a comfortable dog's bed or ramp.
-- **A forecast is never wrong.** A puppy that eats one diet from now on, as a comfortable one does, ends inside the range for each bone and each listed item, and every "will pass" and "will fail" comes true. That the ranges are no wider than they need be, and that "might pass" means that it could go either way, is only tested.
-- **A wait always comes true.** However a growing puppy is kept, it isn't grown before the earliest month of its wait, and is grown from the latest on. Those are one month if the chart's earliest and latest stops agree on it. That a range is no wider than it need be, and turning the wait into dates and labels, is only tested. A grown dog still has to be comfortable to visit.
-- **Forecast figures, waits and chances reveal nothing beyond the tape and growth chart.** They're worked out from notes on the puppy, which are the same for any two of one age with the same last measurement and chart. That the screens show just those figures is only tested.
+- **Caring for a dog, renaming it or placing it changes neither its body nor any other dog.** The one exception is that when a resident gets a dog, no other stays meant for them. Pairing changes no dog that's already there, and a move that's refused changes nothing.
+- **Refitting a freshly measured dog makes it comfortable.** *Measure and refit everyone* leaves every dog in the kennel measured, comfortable and on the same meals, and doesn't touch a comfortable dog's bed or ramp.
+- **A forecast is never wrong.** A puppy that's kept comfortable on the same meals until it's grown ends inside the range for each bone and each listed item, and every "will pass" and "will fail" comes true. That the ranges and "might pass" are as exact as the tape and chart allow is only tested. They don't use what the wait or the news shows of an unmeasured puppy.
+- **A wait always comes true.** However a growing puppy is kept, it isn't grown before the earliest month of its wait, and is grown from the latest on. The wait gives a single date if the growth chart allows only one. That a range is no wider than it need be, and turning the wait into dates and labels, is only tested. A grown dog still has to be comfortable to visit.
+- **Forecast figures, waits and chances reveal nothing beyond the tape, the growth chart and that the puppy is still growing.** They're the same for any two growing puppies of one age, on the same meals, with the same last measurement and chart. That the chart itself keeps a gene open until a measurement shows it, and that the screens show just those figures, is only tested.
 - **Only a dog in the kennel is ever meant for anybody, and only for a waiting resident.** That holds of every kennel that any tab can save. Any such dog can be meant for any such resident, or for nobody, which leaves its meals alone. Months and other chores don't change it.
 - **Twins are meant for whoever they were bred for,** and start on the diet that the odds name, or on regular meals if that's nobody. Which diet the odds name is only tested.
-- **At most three pairs are suggested, and each could be paired if beds were free.** That they're the best or the nearest, with the right figures, is only tested.
-- **After each month,** a resident is waiting unless all twelve have their dogs, and every waiting newcomer suits a grown dog in the kennel. Nobody who suits one has left. If a grown dog is left that nobody suits, a newcomer has just arrived for another. A newcomer's home passes the dog that it was made for.
-- **A move that was meant for one kennel is refused by a kennel with another stamp.** Giving each fresh start a random stamp is only tested.
+- **At most three pairs are suggested, and each could be paired if beds were free.** That any are found, and that they're the best or the nearest, with the right figures, is only tested.
+- **After each month,** a resident is waiting unless all twelve have their dogs, and every waiting newcomer would accept a grown dog that's in the kennel. No household that would accept one has left town. A grown dog is left with nobody to accept it only if that month's newcomer came for another dog.
+- **A tab that still shows the old kennel can't make a move in a new one,** as long as the two have different stamps. A stamp is a random number that tells kennels apart. That each fresh start gets one, and that a move carries the stamp of the kennel on screen, is only tested.
 
 *Start a new kennel* acts only after a yes, and the only other code that writes the save is `play` in game.stet. Those two claims are in app.stet, and rest on Stet's experimental model of pages.
 
