@@ -8,17 +8,13 @@ It's written in Stet, and drawn in HTML and SVG. Stet's pages are experimental, 
     stet test --scripts
     stet prove
 
-## A question for the owner
-
-**Is a range right for a puppy whose date the growth chart doesn't show yet?** The ticket asks for one date, and in each of its cases the chart gives one. But a newborn Pip could be grown at 5, 7 or 12 months. The real date would give away an open gene, which a forecast must never do, and a guess might not come true. So such a puppy says "5–12 months to go".
-
 ## How to play
 
 - **Kennel.** Press *Next month* and watch the puppies grow. Meals affect only the parts that are growing that month. Measuring updates your figures, and shows which genes a puppy got. A dog whose bed or ramp is the wrong size eats lightly, and can't visit or be paired. *Measure and refit everyone* measures every dog, refits only the uncomfortable ones, and keeps their meals. The advice names a match: a dog with the resident that it's meant for, or else any resident, or else a newcomer. Ties go to the earlier dog, and then the earlier arrival.
-- **Forecast.** A growing puppy's card gives the least and greatest grown length of each bone, if it's kept comfortable on the meals now served, and warns if it's uncomfortable. It goes by the tape and the growth chart alone: each month since the last measurement may have been any meal, and each open gene may be either parent's. A puppy that's meant for somebody, and measured this month, also shows its chance of suiting them on each diet.
-- **The wait.** The forecast also gives the first month in which the puppy counts as grown, counted from this one: "Grown in March, year 2, in 7 months." Meals, beds and ramps make no difference. The wait is under its name in the yard and in Town, unless it needs a refit, and on Town's disabled visit buttons. While an open gene could change the date, they all give the earliest and the latest: "Grown between August, year 1 and March, year 2, in 5–12 months." Measuring narrows that, and so does a month at which the puppy could have stopped and didn't. A label that's wider than its dog pushes the neighbours apart, so a crowded yard may scroll even in a wide window.
+- **Forecast.** A growing puppy's card gives the least and greatest grown length of each bone, if it's kept comfortable on the meals now served, and warns if it's uncomfortable. It goes by the tape and the growth chart alone: each month since the last measurement may have been any meal, and each open gene may be either parent's. It doesn't use what the wait or the news shows of an unmeasured puppy. A puppy that's meant for somebody, and measured this month, also shows its chance of suiting them on each diet.
+- **The wait.** The forecast also gives the first month in which the puppy counts as grown, counted from this one: "Grown in March, year 2, in 7 months." Meals, beds and ramps make no difference. The wait is under its name in the yard and in Town, unless it needs a refit, and on Town's disabled visit buttons, where "can visit in" doesn't mention a refit that will be needed. While an open gene could change the date, the real one would give that gene away, so they all give the earliest and the latest: "Grown between August, year 1 and March, year 2, in 5–12 months." Measuring narrows that, and so does a month at which the puppy could have stopped and didn't. A label that's wider than its dog pushes the neighbours apart, so a crowded yard may scroll even in a wide window.
 - **Meant for.** Any dog in the kennel can be meant for a waiting resident, which leaves its meals alone. That's saved, and shows on both their cards. It reserves nothing, and ends when the dog gets a home or the resident gets a dog. A move for a resident who has stopped waiting is refused.
-- **Names.** A dog can be renamed until it has a home. It can't take a name that another dog in the record has, whatever the capitals or the spaces at the ends. While the field is blank or holds such a name, the dog has the one from before the edit, unless another tab has given that away meanwhile, when it keeps the last free one that was typed. Two dogs that share a name in an older save may keep it, with no message, and change its capitals. A new name for one of those is saved when you press Enter or leave the field or the page, and for other dogs at each key.
+- **Names.** A dog can be renamed until it has a home. It can't take a name that another dog in the record has, whatever the capitals or the spaces at the ends. A doubled space or an invisible character makes a different name. While the field is blank or holds such a name, the dog has the one from before the edit, unless another tab has given that away meanwhile, when it keeps the last free one that was typed. Enter needn't end the edit, but leaving the field does. Two dogs that share a name in an older save may keep it, with no message, and change its capitals. A new name for one of those is saved when you press Enter or leave the field or the page, and for other dogs at each key.
 - **Pairing.** Choose two grown, measured dogs, and pick the parent for up to three of the eight genes. Chance decides the rest. Twins arrive at once, if two of the eight beds are free. Close kin can't be paired, but dogs that have homes can, so no gene is ever lost.
 - **Breed for.** Choose a waiting resident on Pairing, or from their card in Town, to see the pair's chance at each item on their list. The twins are meant for them, and start on the diet that the odds name, or regular at 0%. Up to three pairs are suggested, whether or not beds are free, by the best odds that three picks can give. If none has a chance, they're the nearest, by the fewest centimetres that a puppy would miss by over the whole list. Ties go by the record's order. Choosing one clears the picks. Like the picks, the resident belongs to one tab and isn't saved. It returns to nobody when they get a dog, or a new kennel starts.
 - **Town.** Compare a dog with each household's list, and take it on a trial visit. A growing puppy shows its forecast for each item, with "will pass", "might pass" or "will fail". An item that two bones decide can have a narrower range than theirs suggest, since parts that grow in the same month share a meal. Each month a newcomer arrives for one grown dog that nobody suits. Newcomers don't count toward the twelve, and leave when no dog in the kennel suits them.
@@ -28,7 +24,7 @@ The kennel is saved in the browser, where it's shared by the tabs and outlasts a
 
 ## Limits
 
-- **A kennel can't be downloaded or restored.** It's only in the browser, so clearing the site's data loses it. A save that can't be read is kept in storage, but the page has no way to get it back.
+- **A kennel has no backup.** It's only in the browser, and can't be downloaded or restored, so clearing the site's data loses it. A save that can't be read is kept in storage, but the page has no way to get it back.
 - **Saves that are edited by hand get only the checks below.** One with a dog taken off the end of the record is read. So is one that's set to month 2^56, where *Next month* then panics. Play can't lead to either.
 - **Two kennels have no stamp:** a browser's first, and the one that follows a cleared save. So a move that was meant for one of those can be made in the other.
 
@@ -49,7 +45,7 @@ These are proved in site/src/rules, and the tree's in art/pedigree.stet. The fir
 - **Two dogs can be paired just when** both are grown, each either has a home or is measured and comfortable, no more than three genes are picked, two of the eight beds are free, any resident that they're bred for is waiting, and they aren't close kin. That means the same dog, a parent and its puppy, or two that share even one parent.
 - **Caring for a dog, renaming it or placing it changes neither its body nor any other dog.** The one exception is that when a resident gets a dog, no other stays meant for them. Pairing changes no dog that's already there, and a move that's refused changes nothing.
 - **Refitting a freshly measured dog makes it comfortable.** *Measure and refit everyone* leaves every dog in the kennel measured, comfortable and on the same meals, and doesn't touch a comfortable dog's bed or ramp.
-- **A forecast is never wrong.** A puppy that's kept comfortable on the same meals until it's grown ends inside the range for each bone and each listed item, and every "will pass" and "will fail" comes true. That the ranges and "might pass" are as exact as the tape and chart allow is only tested. They don't use what the wait or the news shows of an unmeasured puppy.
+- **A forecast is never wrong.** A puppy that's kept comfortable on the same meals until it's grown ends inside the range for each bone and each listed item, and every "will pass" and "will fail" comes true. That the ranges and "might pass" are as exact as the tape and chart allow is only tested.
 - **A wait always comes true.** However a growing puppy is kept, it isn't grown before the earliest month of its wait, and is grown from the latest on. The wait gives a single date if the growth chart allows only one. That a range is no wider than it need be, and turning the wait into dates and labels, is only tested. A grown dog still has to be comfortable to visit.
 - **Forecast figures, waits and chances reveal nothing beyond the tape, the growth chart and that the puppy is still growing.** They're the same for any two growing puppies of one age, on the same meals, with the same last measurement and chart. That the chart itself keeps a gene open until a measurement shows it, and that the screens show just those figures, is only tested.
 - **Only a dog in the kennel is ever meant for anybody, and only for a waiting resident.** That holds of every kennel that any tab can save. Any such dog can be meant for any such resident, or for nobody, which leaves its meals alone. Months and other chores don't change it.
