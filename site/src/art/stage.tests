@@ -1,9 +1,10 @@
 // These measure a visit's picture in Chromium, so they compare the dog with the prop that's really
-// drawn. Each tries an exact fit, and a centimetre too far. Duchess is 60 cm tall, with a back of
-// 52 cm and ears that end 19 cm from the ground.
+// drawn. Duchess is 60 cm tall, with a back of 52 cm and ears that end 19 cm from the ground.
 import json
 import test_tabs { BrowserTab, becomes_true, css, open_tab }
-import ../rules/saves { save_with }
+import ../rules/breeder { grown_kennel }
+import ../rules/households { home_of }
+import ../rules/saves { changed, save_with }
 
 with test_tabs
 
@@ -18,11 +19,16 @@ fn at_crux(hurdle: Hurdle) -> BrowserTab {
   hurdles[scene] = hurdle
 
   tab = open_tab("/")
-  tab.set_frame_rate(5)
   tab.store(:unsent, "kennel", save_with("waiting.4.hurdles", json.encode(hurdles)))
-  for step in ["Town", "Duchess", "Visit Mr Adeyemi"] { tab.click(step) }
-  expect becomes_true(30s, () => tab.count(css(".results .reading")) == scene + 1)
+  watch(tab, "Duchess", "Mr Adeyemi", scene)
   tab
+}
+
+// Plays a visit up to the moment that settles this scene, which is counted from 0.
+fn watch(tab: BrowserTab, dog: Str, host: Str, scene: Int) {
+  tab.set_frame_rate(5)
+  for step in ["Town", dog, "Visit {host}"] { tab.click(step) }
+  expect becomes_true(30s, () => tab.count(css(".results .reading")) == scene + 1)
 }
 
 // A part's edges, in centimetres past the hurdle's edge and above the ground.
@@ -39,6 +45,11 @@ fn measure(tab: BrowserTab, selector: Str) -> List<Edges> {
     bottom: (ground - box.y - box.height) / scale,
     top: (ground - box.y) / scale,
   })
+}
+
+fn Edges.touches(self, other: Edges) -> Bool {
+  across = max(@left - other.right, other.left - @right)
+  max(across, max(@bottom - other.top, other.bottom - @top)) < 0.4
 }
 
 // Sizes are whole centimetres, so this tells any two of them apart.
@@ -84,4 +95,35 @@ test "the dust is drawn swept ahead of the ear, or else left lying below it" {
   expect dust.any(fluff => fluff.left < ear.right and ear.left < fluff.right)
   expect dust.all(fluff => fluff.right > ear.right) == fits
   expect is_about(ear.bottom, 19) and is_happy(tab) == fits
+}
+
+// The grown kennel, with The Great Zofia waiting in Miss Pym's place.
+fn with_zofia_waiting() -> BrowserTab {
+  (tab, zofia) = (open_tab("/"), json.encode(home_of(:stilt_walker, 12)))
+  tab.store(:unsent, "kennel", changed(json.encode(grown_kennel()), "waiting.2", zofia))
+  tab
+}
+
+fn is_eating(tab: BrowserTab) -> Bool { measure(tab, ".nose")[0].touches(measure(tab, ".food")[0]) }
+
+test "Button gets to the food on Zofia's stand, and is still turned down" {
+  tab = with_zofia_waiting()
+  tab.set_reduced_motion(each(false, true))
+  watch(tab, "Button", "The Great Zofia", 2)
+  expect is_eating(tab) and is_happy(tab)
+  expect tab.texts(css(".caption")) == ["Button climbs up to dinner. 60 cm to spare."]
+  expect tab.texts(css(".results .reading")) == ["36 cm fails", "36 cm fails", "0 cm passes"]
+  tab.click("Skip")
+  expect tab.is_visible("Button is a very good dog, for some other house.")
+}
+
+test "Pip gets down to Zofia's bowl, but not to Captain Okafor's" {
+  (host, caption, eats) = each(
+    ("The Great Zofia", "Pip gets all the way down to dinner. 14 cm to spare.", true),
+    ("Captain Okafor", "Pip can see dinner, a long way below. Out by 38 cm.", false),
+  )
+  tab = with_zofia_waiting()
+  watch(tab, "Pip", host, 2)
+  expect tab.texts(css(".caption")) == [caption] and is_eating(tab) == eats
+  expect (measure(tab, ".nose")[0].bottom > measure(tab, ".food")[0].top) == not eats
 }

@@ -89,6 +89,17 @@ pub fn raise_and_place_everyone(edit kennel: Kennel, diet: Diet) {
   }
 }
 
+// A new kennel after twelve months on regular meals, in which Pip and Button are grown.
+pub fn grown_kennel() -> Kennel {
+  var kennel = Kennel()
+  for _ in 0..12 {
+    kennel.pass_month(0)
+    kennel.measure_and_refit()
+  }
+
+  kennel
+}
+
 pub fn finished_game() -> Kennel {
   var kennel = Kennel()
   raise_and_place_everyone(edit kennel, :regular)

@@ -11,7 +11,7 @@ import ./play { play_at_random }
 const real_save: [u8] = embed "first_version_save.json"
 
 // A path such as "dogs.1.name" says where the JSON value goes.
-fn changed(save: [u8], path: Str, value: Str) -> Text {
+pub fn changed(save: [u8], path: Str, value: Str) -> Text {
   var tree = json.parse(save).tree()
   if not tree.put_at(path.split('.').list(), json.parse(value).tree()) { panic("no such path") }
   tree.json()
