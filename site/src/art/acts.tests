@@ -3,9 +3,9 @@ import ../rules/genes { Genes }
 import ../rules/hurdles { Fixture }
 import ./skeleton { Skeleton }
 
-type Gap = Int where 15 <= it <= 150
+pub type Gap = Int where 15 <= it <= 150
 
-fn at_crux(hurdle: Hurdle, body: Body) -> Pose {
+pub fn at_crux(hurdle: Hurdle, body: Body) -> Pose {
   act = attempt(hurdle, body)
   act.pose_at(act.crux)
 }
@@ -29,6 +29,22 @@ test "a nose is drawn reaching a thing just when the rules say that it does" (
   expect (nose_tip(bell, body).1 > F64(cm) - 0.01) == bell.passes(body)
   expect (nose_tip(jar, body).0 > F64(cm) - 0.01) == jar.passes(body)
   expect (nose_tip(bowl, body).1 < F64(cm) + 0.01) == bowl.passes(body)
+}
+
+test "a dog that passes has its nose right at the food, however much it has to spare" (
+  genes: Genes,
+  diet: Diet,
+  cm: Gap,
+) {
+  body = grown_on(diet, genes)
+  for bowl in sizes_to_try(:bowl, body, cm) {
+    (along, up) = nose_tip(bowl, body)
+    expect (along.abs() < 0.01 and (up - F64(bowl.cm)).abs() < 0.01) == bowl.passes(body)
+  }
+
+  for jar in sizes_to_try(:jar, body, cm) {
+    expect ((nose_tip(jar, body).0 - F64(jar.cm)).abs() < 0.01) == jar.passes(body)
+  }
 }
 
 test "only a dog that fits ends up past the hurdle's edge" (genes: Genes, diet: Diet, cm: Gap) {

@@ -4,6 +4,8 @@ import json
 import test_tabs { BrowserTab, becomes_true, css, open_tab }
 import ../rules/breeder { grown_kennel }
 import ../rules/households { home_of }
+import ../rules/hurdles { Fixture }
+import ../rules/kennel { Kennel }
 import ../rules/saves { changed, save_with }
 
 with test_tabs
@@ -105,6 +107,32 @@ fn with_zofia_waiting() -> BrowserTab {
 }
 
 fn is_eating(tab: BrowserTab) -> Bool { measure(tab, ".nose")[0].touches(measure(tab, ".food")[0]) }
+
+// The rope runs down from the bell to the end of its handle.
+fn is_at_the_rope(tab: BrowserTab) -> Bool {
+  (bell, handle) = (measure(tab, ".prop .brass")[0], measure(tab, ".prop .paint")[0])
+  measure(tab, ".nose")[0].touches(Edges { ..handle, top: bell.bottom })
+}
+
+fn is_patted(tab: BrowserTab) -> Bool {
+  (hand, neck) = (measure(tab, ".hand")[0], measure(tab, ".neck")[0])
+  (hand.bottom - neck.top - 8.0).abs() < 0.4 and hand.left < neck.right < hand.right
+}
+
+test "whatever hangs or stands at a listed height is touched just when there's a tick" {
+  (fixture, spare) = (each(Fixture.bowl, :bell, :hand), each(-1, 0, 55))
+  size = Kennel().dogs[2].body().measure(fixture.measure)
+  cm = if fixture.bound is :at_most { size + spare } else { size - spare }
+  tab = at_crux(Hurdle { fixture, cm })
+  is_touched = match fixture {
+    :bowl => is_eating(tab)
+    :bell => is_at_the_rope(tab)
+    else => is_patted(tab)
+  }
+
+  expect is_touched == (spare >= 0) and is_happy(tab) == is_touched
+  expect tab.texts(css(".results .reading"))[2].ends_with("passes") == is_touched
+}
 
 test "Button gets to the food on Zofia's stand, and is still turned down" {
   tab = with_zofia_waiting()
