@@ -18,6 +18,7 @@ It's written in Stet, and drawn in HTML and SVG. Stet's pages are experimental, 
 - **Pairing.** Choose two grown, measured dogs, and pick the parent for up to three of the eight genes. Chance decides the rest. Twins arrive at once, if two of the eight beds are free. Close kin can't be paired, but dogs that have homes can, so no gene is ever lost.
 - **Breed for.** Choose a waiting resident on Pairing, or from their card in Town, to see the pair's chance at each item on their list. The twins are meant for them, and start on the diet that the odds name, or regular at 0%. Up to three pairs are suggested, whether or not beds are free, by the best odds that three picks can give. If none has a chance, they're the nearest, by the fewest centimetres that a puppy would miss by over the whole list. Ties go by the record's order. Choosing one clears the picks. Like the picks, the resident belongs to one tab and isn't saved. It returns to nobody when they get a dog, or a new kennel starts.
 - **Town.** Compare a dog with each household's list, and take it on a trial visit. A growing puppy shows its forecast for each item, with "will pass", "might pass" or "will fail". An item that two bones decide can have a narrower range than theirs suggest, since parts that grow in the same month share a meal. Each month a newcomer arrives for one grown dog that nobody suits. Newcomers don't count toward the twelve, and leave when no dog in the kennel suits them.
+- **A visit.** Its picture, caption and tick agree, however much a dog has to spare. A dog that passes a bowl gets its nose to the food: down to it, straight ahead, or by a ramp if the food is above its nose, and the caption says which. A tall dog is patted on the head, and rings the bell from higher up the rope.
 - **Family record.** It has every dog, with its parents, its growth and its home. In the tree, a line touches only the parent and the puppy that it joins. Lines may cross, but run together only from one parent or to one litter. Choosing a dog marks the lines to its parents and its puppies. The tree opens on the chosen dog, with names of at least 11 px, and does so again if its frame or its own size changes. Drag it or use the arrow keys, and zoom out to see everyone. It moves to any dog that's chosen or tabbed to.
 
 The kennel is saved in the browser, where it's shared by the tabs and outlasts a crash. *Start a new kennel* asks first, and then erases the kennel and its record, and ends any visit or half-made pairing in every tab. A save that can't be read, or that fails the checks below, gives way to an older one if there is one, or else to a new kennel, and the page says so.
@@ -75,7 +76,7 @@ This makes the tables of meals and residents part of the saved format. Changing 
 - That suggesting takes under a second with 50 dogs, which test/suggesting_speed.mjs times in Chromium. For a family that's built to be slow, it took about 0.13 s, and 0.4 s with 120 dogs.
 - That the game can be finished, which a test does by playing it, and that every odd dog gets a newcomer in the end.
 - That games of random moves don't panic, and that their saves read back the same, as does one from the game's first version. That a save with two dogs of one name loads and plays on.
-- That a visit's animation agrees with its verdict. For generated dogs, tests find where the paws, head, ears, nose or rump are at each kind of hurdle. At the water, the walker's hand, the nettles and the dust, they also measure one dog against the prop in Chromium, at an exact fit and a centimetre out.
+- That a visit's picture, caption and tick agree. For generated dogs, tests find where the paws, head, ears, nose or rump are at each kind of hurdle, and compare a bowl's caption with the pose. At the water, the nettles, the dust, the bowl, the bell and the walker's hand, they also measure one dog against the prop in Chromium, at an exact fit and a centimetre out, and at the last three with 55 cm to spare.
 - That the tree opens with names of at least 11 px, that the chosen dog is in the frame and clear of the buttons, and that a mouse, a finger and the keys can reach far dogs. The tests use 6 to 120 dogs, and windows from 320 to 1920 px wide.
 - The rest of what the page shows: figures, growth charts, odds and the record. Most of the artwork has only been looked at.
 - That looking at a wait leaves the save alone. That at 320 px all four tabs show whole, and the dogs' labels stay apart, even in a yard of very long dogs.

@@ -1,5 +1,5 @@
 // What a dog does at each hurdle of a visit, as a series of poses. The hurdle begins at x = 0.
-import ../rules/body { Body, head_lead, head_radius, head_rise, head_stoop }
+import ../rules/body { Body, head_lead, head_radius, head_stoop }
 import ../rules/hurdles { Hurdle }
 import ./pose { Pose, Shape, eased, shape_of, stoop_lead }
 
@@ -64,8 +64,8 @@ pub fn attempt(hurdle: Hurdle, body: Body) -> Act {
     :stairs => if passes { climb(shape, cm) } else { scrabble(shape, cm) }
     :gap => bridge(shape, cm, passes)
     :nettles => wade(passes)
-    :hand => look_up(15.0)
-    :bell => look_up(90.0)
+    :hand => look_up(Pose { x: -F64(head_lead), nod: -15.0 })
+    :bell => look_up(nose_at(shape, rope_grip(shape, cm)))
     :jar => rummage(shape, cm, passes)
     :bowl => dine(shape, cm)
     :dust => wade(true)
@@ -170,9 +170,15 @@ fn wade(gets_through: Bool) -> Act {
   act
 }
 
-fn look_up(degrees: F64) -> Act {
-  var act = enter(-F64(head_lead))
-  act.then(0.5, Pose { ..act.last(), nod: -degrees })
+// A walker's hand comes down to the dog's head, but no lower than the listed height.
+pub fn pat_height(shape: Shape, lowest: F64) -> F64 { max(lowest, shape.height()) }
+
+// A dog goes for the rope's end, unless the rope hangs down past its nose.
+pub fn rope_grip(shape: Shape, rope_end: F64) -> F64 { max(rope_end, shape.head_height()) }
+
+fn look_up(pose: Pose) -> Act {
+  var act = enter(pose.x)
+  act.then(0.5, pose)
   act.reach_crux()
   act
 }
@@ -184,15 +190,57 @@ fn rummage(shape: Shape, depth: F64, passes: Bool) -> Act {
   act
 }
 
-// The dog points its nose at the food, and then stoops as much as it needs to, or as much as it
-// can.
-fn dine(shape: Shape, food_height: F64) -> Act {
+// The dog points its nose at this height over the hurdle's edge, and stoops as much as it needs to,
+// or as much as it can.
+fn nose_at(shape: Shape, height: F64) -> Pose {
   nose = F64(head_radius) + shape.muzzle
-  drop = shape.legs + F64(head_rise) - food_height
+  drop = shape.head_height() - height
   nod = (drop / nose).clamp(-1.0, 1.0).asin()
   stoop = ((drop - nose) / F64(head_stoop)).clamp(0.0, 1.0)
-  var act = enter(-F64(head_lead) - stoop * stoop_lead - nose * nod.cos())
-  act.then(0.6, Pose { ..act.last(), nod: nod.to_degrees(), stoop })
+  Pose { x: -F64(head_lead) - stoop * stoop_lead - nose * nod.cos(), nod: nod.to_degrees(), stoop }
+}
+
+// A ramp rises from its foot to its top, and is level from there to the bowl's stand.
+pub data Ramp { foot: F64, top: F64, height: F64 }
+
+fn Ramp.height_at(self, x: F64) -> F64 { @height * ((x - @foot) / (@top - @foot)).clamp(0.0, 1.0) }
+
+// Where the food is, for a dog that's standing on the floor.
+pub type Serving = below_chin | level | overhead(Ramp)
+
+pub fn serving(shape: Shape, food_height: F64) -> Serving {
+  chin = shape.head_height() - F64(head_radius)
+  if food_height <= chin { return :below_chin }
+  if food_height <= shape.head_height() { return :level }
+
+  // The ramp brings the dog's chin up to the food, and has room on top for all four paws.
+  (height, top) = (food_height - chin, nose_at(shape, chin).x - shape.back - 4.0)
+  :overhead(Ramp { foot: top - 2.0 * height, top, height })
+}
+
+fn dine(shape: Shape, food_height: F64) -> Act {
+  var act = if serving(shape, food_height) is :overhead(ramp) {
+    go_up(shape, ramp)
+  } else {
+    enter(nose_at(shape, food_height).x)
+  }
+
+  floor = act.last().front
+  act.then(0.6, Pose { ..nose_at(shape, food_height - floor), front: floor, hind: floor })
   act.reach_crux()
+  act
+}
+
+// There's a beat wherever the slope changes under a paw, so that none leaves the ramp.
+fn go_up(shape: Shape, ramp: Ramp) -> Act {
+  (front_paw, hind_paw) = (7.5, shape.back - 5.0)
+  (hind_on, front_up) = (ramp.foot + hind_paw, ramp.top + front_paw)
+  var act = enter(ramp.foot + front_paw)
+  for x in [min(hind_on, front_up), max(hind_on, front_up), ramp.top + hind_paw] {
+    (front, hind) = (ramp.height_at(x - front_paw), ramp.height_at(x - hind_paw))
+    act.then(0.1 + (x - act.last().x) / walking_speed, Pose { x, front, hind, stride: 1.0 })
+  }
+
+  act.walk_to(ramp.top + shape.back + 4.0)
   act
 }

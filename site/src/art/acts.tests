@@ -164,3 +164,17 @@ test "ears that fit drag through all of the dust, and any others never touch it"
     expect tips.all(tip => (tip.up < F64(dust.cm) + 0.01) == dust.passes(body))
   }
 }
+
+test "a dog keeps its paws on the ramp all the way up to dinner" (
+  genes: Genes,
+  diet: Diet,
+  cm: Gap,
+) {
+  body = grown_on(diet, genes)
+  :overhead(ramp) = serving(shape_of(body), F64(cm)) else return
+  for pose in every_tenth_of_a_second(attempt(Hurdle { fixture: :bowl, cm }, body)) {
+    (hind, front) = paws(body, Pose { ..pose, stride: 0.0 })
+    expect (hind.up - ramp.height_at(hind.along)).abs() < 0.01
+    expect (front.up - ramp.height_at(front.along - 2.6)).abs() < 0.01
+  }
+}

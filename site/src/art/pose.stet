@@ -16,6 +16,9 @@ pub fn shape_of(body: Body) -> Shape {
 
 pub fn Shape.height(self) -> F64 { @legs + F64(head_rise + head_radius) }
 
+// How high the head's middle is, and so the nose when it's held level.
+pub fn Shape.head_height(self) -> F64 { @legs + F64(head_rise) }
+
 // How far the nose is ahead of the chest.
 pub fn Shape.nose(self) -> F64 { F64(head_lead + head_radius) + @muzzle }
 pub fn Shape.length(self) -> F64 { @back + @nose() }

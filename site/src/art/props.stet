@@ -1,7 +1,7 @@
 // Each hurdle, drawn at its listed size.
 import ../rules/households { Who }
 import ../rules/hurdles { Fixture }
-import ./acts { patch_width, step_count, tread }
+import ./acts { pat_height, patch_width, rope_grip, serving, step_count, tread }
 import ./bedroom { Bowl }
 import ./people { Walker }
 import ./pose { Pose, Shape, eased }
@@ -24,7 +24,9 @@ pub view Prop(fixture: Fixture, who: Who, frame: Frame, children: view()) {
       :stairs => <Stairs frame={frame}/>
       :gap => <Water width={frame.cm}/>
       :nettles => <Nettles height={frame.cm}/>
-      :hand => <g transform="translate(36 0)"><Walker who={who} hand_height={frame.cm}/></g>
+      :hand => <g transform="translate(36 0)">
+        <Walker who={who} hand_height={pat_height(frame.shape, frame.cm)}/>
+      </g>
       :bell => <Bell frame={frame}/>
       :jar => <Jar frame={frame}/>
       :bowl => <Dinner frame={frame}/>
@@ -114,10 +116,11 @@ view Nettles(height: F64) {
   }
 }
 
+// The bell is hung clear of the dog's head, so that only the end of its rope matters.
 view Bell(frame: Frame) {
-  <g transform="translate(0 {-frame.cm - 42.0})">
-    <path d="M 0 -400 V 34"/>
-    <rect class="paint" x="-2" y="30" width="4" height="12" rx="2"/>
+  <path d="M 0 -500 V {-frame.cm - 8.0}"/>
+  <rect class="paint" x="-2" y={-frame.cm - 12.0} width="4" height="12" rx="2"/>
+  <g transform="translate(0 {-rope_grip(frame.shape, frame.cm) - 42.0})">
     <path
       class="brass"
       class.ringing={frame.has_succeeded()}
@@ -145,6 +148,9 @@ view Jar(frame: Frame) {
 view Dinner(frame: Frame) {
   live stool = frame.cm - 7.0
 
+  if serving(frame.shape, frame.cm) is :overhead(ramp) {
+    <path class="wood ramp" d="M {ramp.foot} 0 L {ramp.top} {-ramp.height} H 0 V 0 Z"/>
+  }
   if @stool > 0.0 {
     <rect class="wood" x="-9" y={-@stool} width="18" height={@stool}/>
   }

@@ -2,7 +2,7 @@
 import ../rules/dog { Dog }
 import ../rules/households { Who }
 import ../rules/hurdles { Hurdle }
-import ./acts { Act }
+import ./acts { Act, pat_height, rope_grip }
 import ./costumes { costume_of }
 import ./figure { Figure }
 import ./people { Person }
@@ -41,8 +41,8 @@ fn extent(hurdle: Hurdle, shape: Shape) -> (F64, F64) {
   match hurdle.fixture {
     :cat_flap => (shape.length() + 34.0 + cm * 0.8, cm + 20.0)
     :lift | :gap | :jar => (cm + 12.0, shape.height() + 30.0)
-    :hand => (90.0, cm + 96.0)
-    :bell => (90.0, cm + 44.0)
+    :hand => (90.0, pat_height(shape, cm) + 96.0)
+    :bell => (90.0, rope_grip(shape, cm) + 44.0)
     else => (90.0, cm + 12.0)
   }
 }

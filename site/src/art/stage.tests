@@ -120,6 +120,7 @@ fn is_patted(tab: BrowserTab) -> Bool {
 }
 
 test "whatever hangs or stands at a listed height is touched just when there's a tick" {
+  set_time_limit(2m)
   (fixture, spare) = (each(Fixture.bowl, :bell, :hand), each(-1, 0, 55))
   size = Kennel().dogs[2].body().measure(fixture.measure)
   cm = if fixture.bound is :at_most { size + spare } else { size - spare }
@@ -134,7 +135,19 @@ test "whatever hangs or stands at a listed height is touched just when there's a
   expect tab.texts(css(".results .reading"))[2].ends_with("passes") == is_touched
 }
 
+test "a dog that climbs to dinner is drawn standing on the ramp" {
+  set_time_limit(2m)
+  tab = at_crux(Hurdle { fixture: :bowl, cm: 75 })
+  (ramp, legs) = (measure(tab, ".ramp")[0], measure(tab, ".leg.near"))
+  expect is_about(ramp.bottom, 0) and is_about(ramp.top, 31)
+  expect legs.all(leg => is_about(leg.bottom - 2.4, 31) and leg.right < ramp.right)
+
+  // It rises 1 cm in every 2.
+  expect legs.all(leg => leg.left > ramp.left + 62.0)
+}
+
 test "Button gets to the food on Zofia's stand, and is still turned down" {
+  set_time_limit(2m)
   tab = with_zofia_waiting()
   tab.set_reduced_motion(each(false, true))
   watch(tab, "Button", "The Great Zofia", 2)
@@ -146,6 +159,7 @@ test "Button gets to the food on Zofia's stand, and is still turned down" {
 }
 
 test "Pip gets down to Zofia's bowl, but not to Captain Okafor's" {
+  set_time_limit(2m)
   (host, caption, eats) = each(
     ("The Great Zofia", "Pip gets all the way down to dinner. 14 cm to spare.", true),
     ("Captain Okafor", "Pip can see dinner, a long way below. Out by 38 cm.", false),

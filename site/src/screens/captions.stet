@@ -1,4 +1,7 @@
 // What's said under each scene of a visit.
+import ../art/acts { serving }
+import ../art/pose { shape_of }
+import ../rules/body { Body }
 import ../rules/dog { Dog }
 import ../rules/hurdles { Fixture, Hurdle }
 
@@ -27,6 +30,15 @@ table outcome(fixture: Fixture, passes: Bool) -> Str {
   :dust     | false => "passes over the dust without troubling it"
 }
 
+// A dog doesn't have to get down to a bowl that's as high as its head.
+fn deed(hurdle: Hurdle, body: Body) -> Str {
+  match (hurdle.fixture, serving(shape_of(body), F64(hurdle.cm))) {
+    (:bowl, :overhead(_)) => "climbs up to dinner"
+    (:bowl, :level) => "finds dinner right under its nose"
+    else => outcome(hurdle.fixture, hurdle.passes(body))
+  }
+}
+
 pub fn caption(dog: Dog, hurdle: Hurdle) -> Text {
   spare = hurdle.spare(dog.body())
   margin = if spare > 0 {
@@ -37,7 +49,7 @@ pub fn caption(dog: Dog, hurdle: Hurdle) -> Text {
     "Out by {-spare} cm"
   }
 
-  "{dog.name} {outcome(hurdle.fixture, hurdle.passes(dog.body()))}. {margin}."
+  "{dog.name} {deed(hurdle, dog.body())}. {margin}."
 }
 
 pub fn verdict(dog: Dog, is_accepted: Bool) -> Text {
