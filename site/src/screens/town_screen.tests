@@ -1,6 +1,8 @@
 import json
-import test_tabs { css, open_tab }
+import test_tabs { BrowserTab, css, open_tab }
+import ../rules/breeder { grown_kennel }
 import ../rules/kennel { Kennel }
+import ./puppy_forecast { five_months_in }
 import ./resident_choice { mean, saved_in }
 
 with test_tabs
@@ -65,4 +67,34 @@ test "a Pip whose legs are really due to stop at 5 months shows all the same fig
     other.click(step)
     expect tab.screen() == other.screen()
   }
+}
+
+// The dog whose tile is marked, if all of that tile is in the row's view.
+fn chosen_in_view(tab: BrowserTab) -> Text? {
+  chosen = css(".tile[aria-pressed=true]")
+  (row, tile) = (tab.bounding_box(css(".strip")), tab.bounding_box(chosen))
+  is_whole = row.x <= tile.x and tile.x + tile.width <= row.x + row.width
+  if is_whole { tab.name_of(chosen) } else { none }
+}
+
+test "on a phone, Town opens with the chosen dog in view, and names it on the visit buttons" {
+  set_time_limit(2m)
+  tab = open_tab("/")
+  tab.resize(each(320, 390), 800)
+  tab.store(:unsent, "kennel", json.encode(grown_kennel()))
+  for step in ["Button", "Town"] { tab.click(step) }
+  expect chosen_in_view(tab) == "Button" and tab.is_enabled("Visit Miss Pym with Button")
+  tab.click("Marigold")
+  expect chosen_in_view(tab) == "Marigold" and tab.is_enabled("Visit Miss Pym with Marigold")
+}
+
+test "on a phone, Town opens with a chosen puppy and its wait in view" {
+  set_time_limit(2m)
+  tab = five_months_in()
+  tab.resize(each(320, 390), 800)
+  for step in ["Button", "Town"] { tab.click(step) }
+  expect chosen_in_view(tab) == "Button"
+  expect tab.texts(css(".tile[aria-pressed=true] small")) == ["7 months to go"]
+  expect Set.of(tab.texts(css(".household button:disabled"))).keys()
+    == ["Button can visit in 7 months"]
 }
