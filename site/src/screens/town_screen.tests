@@ -2,6 +2,7 @@ import json
 import test_tabs { BrowserTab, css, open_tab }
 import ../rules/breeder { grown_kennel }
 import ../rules/kennel { Kennel }
+import ../rules/pairing { Picks }
 import ./puppy_forecast { five_months_in }
 import ./resident_choice { mean, saved_in }
 
@@ -97,4 +98,50 @@ test "on a phone, Town opens with a chosen puppy and its wait in view" {
   expect tab.texts(css(".tile[aria-pressed=true] small")) == ["7 months to go"]
   expect Set.of(tab.texts(css(".household button:disabled"))).keys()
     == ["Button can visit in 7 months"]
+}
+
+fn expect_to_be_about(tab: BrowserTab, dog: Str) {
+  expect chosen_in_view(tab) == dog
+  visits = tab.texts(css(".household > button:last-child"))
+  expect not visits.is_empty() and visits.all(words => words.contains(dog))
+}
+
+test "however the choice is made, Town shows and names that dog, and the page stays still" {
+  set_time_limit(3m)
+  var kennel = grown_kennel()
+  (tab, (width, height)) = (open_tab("/"), each((320, 568), (568, 320)))
+  tab.resize(width, height)
+  tab.store(:unsent, "kennel", json.encode(kennel))
+  tab.click("Town")
+  expect_to_be_about(tab, "Pip")
+
+  // Until one is chosen, it's the youngest, which another tab can change.
+  kennel.pair(0, 3, Picks(), 0)
+  tab.store(:unsent, "kennel", json.encode(kennel))
+  expect_to_be_about(tab, "Trestle")
+
+  // This press doesn't scroll its target into view, as a test's click does.
+  top = tab.bounding_box(css("h1")).y
+  for id in [7, 0, 1, 2, 6, 5, 4, 3] {
+    tab.fire_event(kennel.dogs[id].name, "click")
+    expect_to_be_about(tab, kennel.dogs[id].name)
+    expect tab.bounding_box(css("h1")).y == top
+  }
+
+  // The chosen dog moves along the row, and then leaves it.
+  kennel.place(1, :resident(:bargee))
+  tab.store(:unsent, "kennel", json.encode(kennel))
+  expect_to_be_about(tab, "Spindle")
+  tab.click("Pip")
+  for step in ["Visit Mr Longfellow with Pip", "Skip", "Let Pip stay"] { tab.click(step) }
+  expect_to_be_about(tab, "Trestle")
+
+  for dog in ["Marigold", "Spindle", "Mop"] {
+    for step in ["Kennel", dog, "Town"] { tab.click(step) }
+    expect_to_be_about(tab, dog)
+  }
+
+  // The phone is turned.
+  tab.resize(height, width)
+  expect_to_be_about(tab, "Mop")
 }
