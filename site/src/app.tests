@@ -135,7 +135,7 @@ test "a visit that's left open can't place a dog from the next kennel" {
   (tab, other) = (open_tab("/"), open_tab("/"))
   tab.click("Bolster")
   tab.type("Name", "Rex")
-  for step in ["Town", "Visit Captain Okafor", "Skip"] { tab.click(step) }
+  for step in ["Town", "Visit Captain Okafor with Rex", "Skip"] { tab.click(step) }
   expect tab.is_visible("Let Rex stay")
   for step in ["Start a new kennel", "Start again"] { other.click(step) }
   if tab.is_visible("Let Rex stay") { tab.click("Let Rex stay") }
@@ -156,7 +156,7 @@ const unfinished: List<List<Text>> = [
   ["Button"],
   ["Pairing", "Duchess", "Legs start at 3, from Spindle"],
   ["Town", "Breed for Miss Pym"],
-  ["Town", "Spindle", "Visit Miss Pym", "Skip"],
+  ["Town", "Spindle", "Visit Miss Pym with Spindle", "Skip"],
   ["Town", "Call on Rex and Captain Okafor", "Skip"],
   ["Family record", "Duchess in the tree"],
 ]
@@ -184,7 +184,7 @@ test "a tab that has slept through a fresh start makes no move in the new kennel
     ["Hearty"],
     ["Measure and refit everyone"],
     ["Pairing", "Pair them"],
-    ["Town", "Bolster", "Visit Captain Okafor", "Skip", "Let Bolster stay"],
+    ["Town", "Bolster", "Visit Captain Okafor with Bolster", "Skip", "Let Bolster stay"],
   )
   tab.store(:unsent, "kennel", fresh, is_heard: false)
   for step in steps { tab.click(step) }
@@ -197,7 +197,7 @@ test "a tab that has slept through a fresh start makes no move in the new kennel
 
 test "a placed dog is still in the record after the browser is killed" {
   tab = open_tab("/")
-  for step in ["Town", "Bolster", "Visit Captain Okafor", "Skip"] { tab.click(step) }
+  for step in ["Town", "Bolster", "Visit Captain Okafor with Bolster", "Skip"] { tab.click(step) }
   tab.click("Let Bolster stay")
 
   // A browser can take a minute to write this area to its disk.

@@ -29,7 +29,7 @@ fn at_crux(hurdle: Hurdle) -> BrowserTab {
 // Plays a visit up to the moment that settles this scene, which is counted from 0.
 fn watch(tab: BrowserTab, dog: Str, host: Str, scene: Int) {
   tab.set_frame_rate(5)
-  for step in ["Town", dog, "Visit {host}"] { tab.click(step) }
+  for step in ["Town", dog, "Visit {host} with {dog}"] { tab.click(step) }
   expect becomes_true(30s, () => tab.count(css(".results .reading")) == scene + 1)
 }
 

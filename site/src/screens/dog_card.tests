@@ -108,7 +108,7 @@ test "the player can type on past a name that's taken, and a placed dog's name s
   tab.press("p")
   expect objection(tab) == ""
   tab.press("a")
-  for step in ["Town", "Bolster", "Visit Captain Okafor", "Skip"] { tab.click(step) }
+  for step in ["Town", "Bolster", "Visit Captain Okafor with Bolster", "Skip"] { tab.click(step) }
   for step in ["Let Bolster stay", "Kennel", "Duchess"] { tab.click(step) }
   spell(tab, "Bolster")
   expect objection(tab) == "There’s already a Bolster in the family record."

@@ -62,7 +62,7 @@ view VisitButton(household: Household, id: DogId) {
     <button disabled>"{@dog.name} needs a refit first"</button>
   } else {
     <button class.primary={household.accepts(@dog.taped())} on.click={visit.begin(id, household)}>
-      "Visit {household.who.title()}"
+      "Visit {household.who.title()} with {@dog.name}"
     </button>
   }
 }

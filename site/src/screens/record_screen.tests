@@ -7,7 +7,10 @@ with test_tabs
 
 test "a placed dog is still in the family record after a reload" {
   tab = open_tab("/")
-  for step in ["Next month", "Town", "Bolster", "Visit Captain Okafor", "Skip"] { tab.click(step) }
+  for step in ["Next month", "Town", "Bolster", "Visit Captain Okafor with Bolster", "Skip"] {
+    tab.click(step)
+  }
+
   for step in ["Let Bolster stay", "Next month"] { tab.click(step) }
   tab.reload()
   tab.click("Family record")
@@ -36,7 +39,7 @@ test "the record says which parent gave each gene, once that's known" {
 
 test "the register lists every dog, and a sorted row opens the right page" {
   tab = open_tab("/")
-  for step in ["Town", "Bolster", "Visit Captain Okafor", "Skip", "Let Bolster stay"] {
+  for step in ["Town", "Bolster", "Visit Captain Okafor with Bolster", "Skip", "Let Bolster stay"] {
     tab.click(step)
   }
 

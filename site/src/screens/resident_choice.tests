@@ -16,7 +16,7 @@ pub fn raise(tab: BrowserTab, months: Int) {
 }
 
 pub fn give_bolster_to_the_captain(tab: BrowserTab) {
-  for step in ["Town", "Bolster", "Visit Captain Okafor", "Skip", "Let Bolster stay"] {
+  for step in ["Town", "Bolster", "Visit Captain Okafor with Bolster", "Skip", "Let Bolster stay"] {
     tab.click(step)
   }
 }

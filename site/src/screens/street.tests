@@ -8,7 +8,10 @@ test "a home lights up when it has its dog, who can be called on but not placed 
   tab = open_tab("/")
   tab.click("Town")
   expect tab.count(css(".lit")) == 0 and tab.count(css(".unmet")) == 9
-  for step in ["Bolster", "Visit Captain Okafor", "Skip", "Let Bolster stay"] { tab.click(step) }
+  for step in ["Bolster", "Visit Captain Okafor with Bolster", "Skip", "Let Bolster stay"] {
+    tab.click(step)
+  }
+
   expect tab.texts(css(".lit")) == ["Bolster"] and tab.texts(css(".score")) == ["1 of 12 homes"]
   tab.click("Call on Bolster and Captain Okafor")
   tab.click("Skip")
@@ -18,7 +21,10 @@ test "a home lights up when it has its dog, who can be called on but not placed 
 
 test "a newcomer takes a dog, but isn't one of the twelve" {
   tab = open_tab("/")
-  for step in ["Next month", "Town", "Marigold", "Visit Mrs Tibbs", "Skip"] { tab.click(step) }
+  for step in ["Next month", "Town", "Marigold", "Visit Mrs Tibbs with Marigold", "Skip"] {
+    tab.click(step)
+  }
+
   tab.click("Let Marigold stay")
   expect tab.count(css(".tile")) == 5 and tab.texts(css(".score")) == ["0 of 12 homes"]
 }

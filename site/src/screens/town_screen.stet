@@ -1,6 +1,7 @@
 // The households that are waiting, each held up against one dog's last measurements, or its
 // forecast if it's still growing.
 import icons { Icon }
+import page
 import ../art/figure { Portrait }
 import ../game
 import ../navigation
@@ -11,6 +12,9 @@ import ./household_card { HouseholdCard }
 import ./puppy_forecast { ForecastTerms }
 import ./street { Street }
 import ./yard { condition }
+
+// This is in pixels, as .strip has it in style.css.
+const row_padding = 4.0
 
 pub view TownScreen() {
   <Street/>
@@ -36,11 +40,39 @@ view Households() {
   }
 }
 
+// Scrolls the row just as far as it takes. `scroll_into_view` would also move the page.
+fn show_chosen_dog() {
+  row = page.rect("#leads") else return
+  first = page.rect("#leads .tile") else return
+  chosen = page.rect("#leads [aria-pressed=true]") else return
+
+  // These are scroll positions, which keep the row's padding on either side of the tile.
+  (now, at_left_edge) = (row.x + row_padding - first.x, chosen.x - first.x)
+  at_right_edge = at_left_edge + chosen.width + 2.0 * row_padding - row.width
+  left = min(max(now, at_right_edge), at_left_edge).round().to_int() else return
+  Window.scroll("leads", left, 0)
+}
+
 view DogsOnLeads(selected: DogId) {
+  var row_width = 0.0
+
   live dog = game.dogs[selected]
 
+  task measure {
+    await page.watch_rect("#leads", found => {
+      if found is some(row) { @row_width = row.width.round() }
+    })
+  }
+
+  task follow_choice {
+    restart on selected, game.boarders, @row_width
+
+    await next_draw()
+    show_chosen_dog()
+  }
+
   <p class="lead">"Who’s coming to town? A dog has to pass everything that a household lists."</p>
-  <div class="strip" role="group" aria-label="Dogs to take">
+  <div id="leads" class="strip" role="group" aria-label="Dogs to take">
     for id in game.boarders {
       boarder = game.dogs[id]
       <button

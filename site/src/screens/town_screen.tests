@@ -145,3 +145,17 @@ test "however the choice is made, Town shows and names that dog, and the page st
   tab.resize(height, width)
   expect_to_be_about(tab, "Mop")
 }
+
+test "the widest names can be read whole on the visit buttons, on the narrowest phone" {
+  set_time_limit(2m)
+  tab = open_tab("/")
+  tab.resize(320, 568)
+  tab.store(:unsent, "kennel", json.encode(grown_kennel()))
+  for (dog, name) in [("Bolster", "W".repeat(14)), ("Pip", "M".repeat(14))] {
+    for step in ["Kennel", dog] { tab.click(step) }
+    tab.type("Name", name)
+    tab.click("Town")
+    expect_to_be_about(tab, name)
+    expect not tab.overflows_horizontally(css("html, .household, .household button"))
+  }
+}

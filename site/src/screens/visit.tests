@@ -6,7 +6,7 @@ with test_tabs
 
 test "a dog that passes everything can stay, and the household stops looking" {
   tab = open_tab("/")
-  for step in ["Town", "Bolster", "Visit Captain Okafor"] { tab.click(step) }
+  for step in ["Town", "Bolster", "Visit Captain Okafor with Bolster"] { tab.click(step) }
   tab.click("Skip")
   expect tab.texts(css(".results .reading")) == ["84 cm passes", "42 cm passes", "0 cm passes"]
   tab.click("Let Bolster stay")
@@ -17,7 +17,7 @@ test "a dog that passes everything can stay, and the household stops looking" {
 
 test "a dog that misses one thing can't stay" {
   tab = open_tab("/")
-  for step in ["Town", "Marigold", "Visit Mr Longfellow"] { tab.click(step) }
+  for step in ["Town", "Marigold", "Visit Mr Longfellow with Marigold"] { tab.click(step) }
   tab.click("Skip")
   expect tab.texts(css(".results .reading")) == ["78 cm passes", "52 cm passes", "78 cm fails"]
   expect tab.is_visible("Marigold is a very good dog, for some other house.")
@@ -40,21 +40,21 @@ test "a visit goes by the actual dog, whatever the old figures say" {
   for _ in 0..12 { tab.click("Next month") }
   tab.click("Town")
   expect tab.texts(css(".reading"))[3..6] == ["30 cm passes", "4 cm fails", "30 cm fails"]
-  tab.click("Visit Mr Longfellow")
+  tab.click("Visit Mr Longfellow with Pip")
   tab.click("Skip")
   expect tab.texts(css(".results .reading")) == ["102 cm passes", "76 cm passes", "102 cm passes"]
   expect tab.is_visible("Let Pip stay")
 
   // The household's button stands out only once the figures show the match.
   tab.click("Close")
-  expect not tab.texts(css(".household .primary")).has("Visit Mr Longfellow")
+  expect not tab.texts(css(".household .primary")).has("Visit Mr Longfellow with Pip")
   tab.click("Measure")
-  expect tab.texts(css(".household .primary")).has("Visit Mr Longfellow")
+  expect tab.texts(css(".household .primary")).has("Visit Mr Longfellow with Pip")
 }
 
 test "a dog isn't placed twice from two tabs" {
   (tab, other) = (open_tab("/"), open_tab("/"))
-  for step in ["Town", "Bolster", "Visit Captain Okafor", "Skip"] {
+  for step in ["Town", "Bolster", "Visit Captain Okafor with Bolster", "Skip"] {
     tab.click(step)
     other.click(step)
   }
@@ -69,8 +69,8 @@ test "a household that's offered a dog from each of two tabs takes only the firs
   (tab, other) = (open_tab("/"), open_tab("/"))
   roomy = `[{"fixture":"lift","cm":200},{"fixture":"gap","cm":20},{"fixture":"bowl","cm":90}]`
   tab.store(:unsent, "kennel", save_with("waiting.4.hurdles", roomy))
-  for step in ["Town", "Duchess", "Visit Mr Adeyemi", "Skip"] { tab.click(step) }
-  for step in ["Town", "Spindle", "Visit Mr Adeyemi", "Skip"] { other.click(step) }
+  for step in ["Town", "Duchess", "Visit Mr Adeyemi with Duchess", "Skip"] { tab.click(step) }
+  for step in ["Town", "Spindle", "Visit Mr Adeyemi with Spindle", "Skip"] { other.click(step) }
 
   tab.click("Let Duchess stay")
   other.click("Let Spindle stay")
@@ -82,7 +82,7 @@ test "a visit plays each hurdle in turn, at its listed size" {
   tab = open_tab("/")
   tab.set_frame_rate(10)
   tab.set_reduced_motion(each(false, true))
-  for step in ["Town", "Marigold", "Visit Mr Longfellow"] { tab.click(step) }
+  for step in ["Town", "Marigold", "Visit Mr Longfellow with Marigold"] { tab.click(step) }
   expect becomes_true(
     9s,
     () => tab.is_visible("Marigold walks in without ducking. 42 cm to spare."),
@@ -108,11 +108,11 @@ test "a visit plays each hurdle in turn, at its listed size" {
 test "a visit that's broken off changes nothing, and the next starts from the beginning" {
   tab = open_tab("/")
   tab.set_frame_rate(10)
-  for step in ["Town", "Bolster", "Visit Captain Okafor"] { tab.click(step) }
+  for step in ["Town", "Bolster", "Visit Captain Okafor with Bolster"] { tab.click(step) }
   wait(6s)
   expect not tab.is_visible("Let Bolster stay")
   tab.press("escape")
-  tab.click("Visit Miss Pym")
+  tab.click("Visit Miss Pym with Bolster")
   expect tab.texts(css(".caption")) == ["Stairs…"]
   tab.click("Skip")
   tab.click("Watch again")
@@ -126,7 +126,7 @@ test "a press that's aimed at Skip as the visit ends doesn't give the dog away" 
   tab = open_tab("/")
   tab.set_frame_rate(5)
   tab.resize(600, 800)
-  for step in ["Town", "Bolster", "Visit Captain Okafor"] { tab.click(step) }
+  for step in ["Town", "Bolster", "Visit Captain Okafor with Bolster"] { tab.click(step) }
   expect becomes_true(30s, () => tab.count(css(".results .reading")) == 3)
   tab.point_at("Skip", 20.0, 5.0)
   expect becomes_true(9s, () => tab.is_visible("Let Bolster stay"))
@@ -140,7 +140,7 @@ test "the offer to stay never appears where another button was, and is all on th
   (tab, name) = (open_tab("/"), each("Bo", "Bolster", "W".repeat(longest_name)))
   tab.click("Bolster")
   tab.type("Name", name)
-  for step in ["Town", "Visit Captain Okafor"] { tab.click(step) }
+  for step in ["Town", "Visit Captain Okafor with {name}"] { tab.click(step) }
   for width in 320..=800 by 40 {
     tab.resize(width, 800)
     earlier = tab.bounding_boxes(css(".visit button"))

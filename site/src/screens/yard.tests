@@ -46,7 +46,7 @@ test "a puppy's label and its visit buttons count down until it can visit" {
   expect labels(tab)[4] == "1 month to go" and disabled_visits(tab) == ["Pip can visit in 1 month"]
   raise(tab, 1)
   expect labels(tab)[4] == "grown" and disabled_visits(tab) == []
-  for step in ["Town", "Visit Mr Longfellow", "Skip"] { tab.click(step) }
+  for step in ["Town", "Visit Mr Longfellow with Pip", "Skip"] { tab.click(step) }
   expect tab.is_visible("Let Pip stay")
 }
 
@@ -80,7 +80,7 @@ test "a wait can end while Town is showing it" {
   raise(tab, 6)
   for step in ["Town", "Next month"] { tab.click(step) }
   expect tab.texts(css(".tile small"))[4..] == ["grown", "grown"]
-  expect tab.is_enabled("Visit Mr Longfellow")
+  expect tab.is_enabled("Visit Mr Longfellow with Pip")
 }
 
 // Each label is whole, inside its own dog's button, and clear of the next.
