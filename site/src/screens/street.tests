@@ -1,6 +1,6 @@
 import json
-import test_tabs { css, open_tab }
-import ../rules/breeder { finished_game }
+import test_tabs { BrowserTab, css, open_tab }
+import ../rules/breeder { finished_game, grown_kennel }
 
 with test_tabs
 
@@ -36,4 +36,44 @@ test "the town celebrates when all twelve have their dogs" {
   tab.click("Town")
   expect tab.count(css(".lit")) == 12 and tab.count(css(".finale .figure")) == 12
   expect tab.has_text(css(".finale"), "a family of {kennel.dogs.size} dogs")
+}
+
+// Each label is whole, right under its own house, inside the street and clear of the next.
+fn expect_labels_to_be_clear(tab: BrowserTab) {
+  (houses, labels) =
+    (tab.bounding_boxes(css(".lot > svg")), tab.bounding_boxes(css(".lot > svg + *")))
+  frame = tab.bounding_box(css(".street-frame"))
+  expect labels.size == 12 and not tab.overflows_horizontally(css("html, .lot > svg + *"))
+  for i, label in labels {
+    house = houses[i]
+    expect (label.x + label.width / 2.0 - house.x - house.width / 2.0).abs() < 1.0
+    expect (label.y - house.y - house.height).abs() < 1.0
+    expect label.y + label.height < frame.y + frame.height
+    expect (house.y - houses[0].y).abs() < 0.5 and (house.height - houses[0].height).abs() < 0.5
+    expect i == 0 or labels[i - 1].x + labels[i - 1].width + 4.0 <= label.x
+  }
+}
+
+test "long names in the first three homes can each be read" {
+  set_time_limit(2m)
+  (first, second) = each(("Sir Waggington", "Lady Marmalade"), ("WWWWWWWWWWWWWW", "MMMMMMMMMMMMMM"))
+  var kennel = grown_kennel()
+  for (id, name, resident) in [
+    (1, first, Resident.bargee),
+    (4, second, Resident.walker),
+    (5, "Captain Wobble", :cat_owner),
+  ] {
+    kennel.edit_name(id, name, kennel.dogs[id].name)
+    kennel.place(id, :resident(resident))
+  }
+
+  kennel.pass_month(0)
+  tab = open_tab("/")
+  tab.store(:unsent, "kennel", json.encode(kennel))
+  tab.click("Town")
+  expect tab.texts(css(".lot"))[..4] == [first, second, "Captain Wobble", "Benny Crumb"]
+  for width in [320, 390, 1280, 1920] {
+    tab.resize(width, 800)
+    expect_labels_to_be_clear(tab)
+  }
 }
