@@ -1,6 +1,11 @@
 import json
+import random
 import test_tabs { BrowserTab, css, open_tab }
 import ../rules/breeder { finished_game, grown_kennel }
+import ../rules/households { home_of }
+import ../rules/kennel { Kennel }
+import ../rules/looks { longest_name }
+import ../rules/saves { changed }
 
 with test_tabs
 
@@ -76,4 +81,49 @@ test "long names in the first three homes can each be read" {
     tab.resize(width, 800)
     expect_labels_to_be_clear(tab)
   }
+}
+
+// A name is drawn from one of these. They have the widest signs there are, and nowhere to break.
+const alphabets: List<Text> = [
+  "W",
+  "MW ",
+  "il",
+  "Marmalade-",
+  "‱Ǆ⸻",
+  "﷽",
+  "犬の名前",
+  "m\u{a0}",
+  "كلب",
+]
+
+test "any twelve names can each be read, on the street and under their photographs" {
+  set_time_limit(3m)
+  kennel = finished_game()
+  var save = json.encode(kennel), rng = random.new(each(1, 2))
+  for at, resident in Resident.all {
+    id = kennel.dog_living_with(:resident(resident)) else panic("the game is finished")
+    letters = alphabets[at % alphabets.size].chars.list()
+    name = List.filled_by(longest_name, _ => "{letters[rng.below(letters.size)]}").join("")
+    save = changed(save, "dogs.{id}.name", json.encode(name))
+  }
+
+  tab = open_tab("/")
+  tab.store(:unsent, "kennel", save)
+  tab.click("Town")
+  expect tab.count(css(".lit")) == 12 and tab.count(css(".finale figcaption")) == 12
+  for width in [320, 700, 1280, 1920] {
+    tab.resize(width, 800)
+    expect_labels_to_be_clear(tab)
+    expect not tab.overflows_horizontally(css(".finale figcaption"))
+  }
+}
+
+test "the residents' own names are clear of each other while they wait" {
+  set_time_limit(2m)
+  (tab, everyone) = (open_tab("/"), Resident.all.map(resident => home_of(resident, 0)))
+  tab.store(:unsent, "kennel", changed(json.encode(Kennel()), "waiting", json.encode(everyone)))
+  tab.resize(320, 800)
+  tab.click("Town")
+  expect tab.count(css(".unmet")) == 0
+  expect_labels_to_be_clear(tab)
 }
