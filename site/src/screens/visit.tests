@@ -1,4 +1,6 @@
-import test_tabs { becomes_true, css, open_tab, wait }
+import json
+import test_tabs { BoundingBox, BrowserTab, becomes_true, css, open_tab, wait }
+import ../rules/breeder { grown_kennel }
 import ../rules/looks { longest_name }
 import ../rules/saves { save_with }
 
@@ -150,4 +152,45 @@ test "the offer to stay never appears where another button was, and is all on th
     expect offer.x > 0.0 and not tab.overflows_horizontally(css(".visit, .visit button"))
     tab.click("Watch again")
   }
+}
+
+fn holds(outer: BoundingBox, inner: BoundingBox) -> Bool {
+  outer.x <= inner.x
+    and outer.y <= inner.y
+    and inner.x + inner.width <= outer.x + outer.width
+    and inner.y + inner.height <= outer.y + outer.height
+}
+
+// The picture, the caption and the buttons are whole in the window, and nothing else is over them.
+fn expect_all_in_view(tab: BrowserTab, width: Int, height: Int) {
+  window = BoundingBox { x: 0.0, y: 0.0, width: F64(width), height: F64(height) }
+  (dialog, picture) = (tab.bounding_box(css(".visit")), tab.bounding_box(css(".stage")))
+  parts = [picture] + tab.bounding_boxes(css(".caption, .choices button"))
+  others = tab.bounding_boxes(css(".visit h2, .results, .toast"))
+  expect holds(window, dialog) and picture.width >= 200.0 and picture.height >= 100.0
+  for i, part in parts {
+    expect holds(dialog, part) and not (parts[..i] + others).any(other => other.overlaps(part))
+  }
+
+  expect not tab.overflows_horizontally(css(".visit, .caption, .choices button"))
+}
+
+test "a visit is all in view on a small phone, whichever way up it's held" {
+  set_time_limit(2m)
+  (tab, (width, height)) = (open_tab("/"), each((568, 320), (667, 375), (320, 568)))
+  tab.set_frame_rate(4)
+  tab.resize(width, height)
+  tab.store(:unsent, "kennel", json.encode(grown_kennel()))
+  for step in ["Town", "Visit Mr Longfellow with Pip"] { tab.click(step) }
+  var earlier = List<BoundingBox>()
+  for scenes_settled in 0..=3 {
+    expect becomes_true(30s, () => tab.count(css(".results .reading")) == scenes_settled)
+    expect_all_in_view(tab, width, height)
+    earlier += [tab.bounding_box("Skip"), tab.bounding_box("Close")]
+  }
+
+  expect becomes_true(9s, () => tab.is_visible("Let Pip stay"))
+  expect_all_in_view(tab, width, height)
+  offer = tab.bounding_box("Let Pip stay")
+  expect not earlier.any(button => button.overlaps(offer))
 }
