@@ -1,8 +1,9 @@
 import json
 import test_tabs { BoundingBox, BrowserTab, becomes_true, css, open_tab, wait }
 import ../rules/breeder { grown_kennel }
+import ../rules/households { home_of }
 import ../rules/looks { longest_name }
-import ../rules/saves { save_with }
+import ../rules/saves { changed, save_with }
 
 with test_tabs
 
@@ -193,4 +194,43 @@ test "a visit is all in view on a small phone, whichever way up it's held" {
   expect_all_in_view(tab, width, height)
   offer = tab.bounding_box("Let Pip stay")
   expect not earlier.any(button => button.overlaps(offer))
+}
+
+// A grid of windows, from the smallest on each side.
+fn expect_all_in_view_in_any_window(tab: BrowserTab) {
+  for width in [320, 420, 568, 740, 1920] {
+    for height in [320, 400, 480, 568, 900] {
+      if width < 568 and height < 568 { continue }
+      tab.resize(width, height)
+      expect_all_in_view(tab, width, height)
+
+      // The list may scroll, but has room for a whole item.
+      expect tab.bounding_box(css(".results")).height >= 44.0
+    }
+  }
+}
+
+test "the wordiest visits are all in view in any window, even straight after another" {
+  set_time_limit(4m)
+  (tab, name) = (open_tab("/"), "W".repeat(longest_name))
+  save = changed(json.encode(grown_kennel()), "waiting.2", json.encode(home_of(:mayor, 12)))
+  tab.set_frame_rate(4)
+  tab.store(:unsent, "kennel", save)
+  tab.type("Name", name)
+  tab.click("Town")
+  if each(true, false) {
+    // The mayor has the longest list, and it ends with the longest caption.
+    tab.click("Visit Mayor Plumtree with {name}")
+    expect becomes_true(40s, () => tab.has_text(css(".caption"), "without troubling it"))
+  } else {
+    for step in ["Bolster", "Visit Captain Okafor with Bolster", "Skip", "Let Bolster stay"] {
+      tab.click(step)
+    }
+
+    expect tab.is_visible("Bolster now lives with Captain Okafor.")
+    for step in [name, "Visit Mr Longfellow with {name}", "Skip"] { tab.click(step) }
+    expect tab.is_visible("Let {name} stay")
+  }
+
+  expect_all_in_view_in_any_window(tab)
 }
