@@ -18,7 +18,7 @@ It's written in Stet, and drawn in HTML and SVG. Stet's pages are experimental, 
 - **Pairing.** Choose two grown, measured dogs, and pick the parent for up to three of the eight genes. Chance decides the rest. Twins arrive at once, if two of the eight beds are free. Close kin can't be paired, but dogs that have homes can, so no gene is ever lost.
 - **Breed for.** Choose a waiting resident on Pairing, or from their card in Town, to see the pair's chance at each item on their list. The twins are meant for them, and start on the diet that the odds name, or regular at 0%. Up to three pairs are suggested, whether or not beds are free, by the best odds that three picks can give. If none has a chance, they're the nearest, by the fewest centimetres that a puppy would miss by over the whole list. Ties go by the record's order. Choosing one clears the picks. Like the picks, the resident belongs to one tab and isn't saved. It returns to nobody when they get a dog, or a new kennel starts.
 - **Town.** Compare a dog with each household's list, and take it on a trial visit. The row of dogs scrolls to the chosen one when Town opens, and whenever the choice or the row changes, without moving the page. Each visit button names the dog. A growing puppy shows its forecast for each item, with "will pass", "might pass" or "will fail". An item that two bones decide can have a narrower range than theirs suggest, since parts that grow in the same month share a meal. On the street, a placed dog's name is whole under its own house, at 11 px or more, on as many lines as it needs. Each month a newcomer arrives for one grown dog that nobody suits. Newcomers don't count toward the twelve, and leave when no dog in the kennel suits them.
-- **A visit.** Its picture, caption and tick agree, however much a dog has to spare. A dog that passes a bowl gets its nose to the food: down to it, straight ahead, or by a ramp if the food is above its nose, and the caption says which. A tall dog is patted on the head, and rings the bell from higher up the rope.
+- **A visit.** Its picture, caption and tick agree, however much a dog has to spare. A dog that passes a bowl gets its nose to the food: down to it, straight ahead, or by a ramp if the food is above its nose, and the caption says which. A tall dog is patted on the head, and rings the bell from higher up the rope. In any window of at least 568 × 320 or 320 × 568, the whole picture, the caption and the buttons are in view together, and only the list scrolls. Toasts from earlier moves are hidden meanwhile.
 - **Family record.** It has every dog, with its parents, its growth and its home. In the tree, a line touches only the parent and the puppy that it joins. Lines may cross, but run together only from one parent or to one litter. Choosing a dog marks the lines to its parents and its puppies. The tree opens on the chosen dog, with names of at least 11 px, and does so again if its frame or its own size changes. Drag it or use the arrow keys, and zoom out to see everyone. It moves to any dog that's chosen or tabbed to.
 
 The kennel is saved in the browser, where it's shared by the tabs and outlasts a crash. *Start a new kennel* asks first, and then erases the kennel and its record, and ends any visit or half-made pairing in every tab. A save that can't be read, or that fails the checks below, gives way to an older one if there is one, or else to a new kennel, and the page says so.
@@ -82,6 +82,7 @@ This makes the tables of meals and residents part of the saved format. Changing 
 - That looking at a wait leaves the save alone. That at 320 px all four tabs show whole, and the dogs' labels stay apart, even in a yard of very long dogs.
 - That Town's row shows the chosen dog whole on a phone, however it came to be chosen.
 - That the names on the street are whole and clear of each other, from 320 to 1920 px, with the widest letters. Their size is set in the style sheet.
+- That a visit is all in view: scene by scene on three small phones, and with the longest words in 19 windows.
 - Saving, two tabs at once, and fitting a phone. Surviving a crash rests on Stet's storage, and was tried by hand.
 - That the keyboard's focus stays clear of the top bar, and that the button which places a dog never appears where *Skip* or *Close* was.
 

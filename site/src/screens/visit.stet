@@ -97,7 +97,11 @@ view Visit(visit: Trial) {
       if is_over and @is_accepted and not @dog.is_placed() {
         <button class="primary" on.click={move_in(visit)}>"Let {@dog.name} stay"</button>
       }
-      <button class="replay" on.click={play_from(if is_over { 0 } else { @hurdles.size })}>
+      <button
+        class="replay"
+        autofocus
+        on.click={play_from(if is_over { 0 } else { @hurdles.size })}
+      >
         if is_over { "Watch again" } else { "Skip" }
       </button>
       <button on.click={end()}>"Close"</button>
