@@ -10,6 +10,7 @@ import { tmpdir } from "node:os";
 import { extname, join } from "node:path";
 
 // This runs in the page. It says how each match looks in the screenshot, whatever its styles are.
+// Those that are scrolled out of a row are left out.
 async function readPixels(png, selector) {
   const bytes = Uint8Array.from(atob(png), (letter) => letter.charCodeAt(0));
   const image = await createImageBitmap(new Blob([bytes]));
@@ -32,7 +33,11 @@ async function readPixels(png, selector) {
     return pixels.filter((pixel) => contrast(pixel, paper) >= 3).length / pixels.length;
   };
 
-  return [...document.querySelectorAll(selector)].map((element) => {
+  const isInWindow = (element) => {
+    const { left, right } = element.getBoundingClientRect();
+    return left >= 12 && right <= innerWidth - 12;
+  };
+  return [...document.querySelectorAll(selector)].filter(isInWindow).map((element) => {
     const { x, y, width, height } = element.getBoundingClientRect();
     const inset = height > 10 ? 3 : 1.5;
     const filled = inked(x + inset, y + inset, width - 2 * inset, height - 2 * inset);
@@ -58,15 +63,17 @@ async function clickOn(label) {
   for (const _ of [1, 2]) await new Promise(requestAnimationFrame);
 }
 
-async function checkTheme(theme) {
+function forceColours(theme) {
   const features = Object.entries({
     "forced-colors": "active",
     "prefers-color-scheme": theme,
     "prefers-reduced-motion": "reduce",
   }).map(([name, value]) => ({ name, value }));
-  await send("Emulation.setEmulatedMedia", { features });
-  await resize(1280);
+  return send("Emulation.setEmulatedMedia", { features });
+}
 
+async function checkNewKennel() {
+  await resize(1280);
   let read = await look("Kennel", "Pip");
   const back = await read(".bar-back span");
   assert.equal(sketch(back), "..?##??.....");
@@ -88,10 +95,27 @@ async function checkTheme(theme) {
   assert.deepEqual(names.map((name) => name.text), ["Spindle", "Marigold"]);
 }
 
+// Every square on every screen looks like what it stands for, and whatever is chosen can be read.
+async function checkEveryScreen() {
+  for (const screen of ["Kennel", "Pairing", "Town", "Family record"]) {
+    const read = await look(screen);
+    const months = await read("[class*=month-]");
+    assert.equal(months.length > 0, screen !== "Town");
+    for (const { classes, outlook, isRinged } of months) {
+      assert.equal(outlook, classes.match(/month-(\w+)/)[1], `a square in ${screen}`);
+      assert.equal(isRinged, /\bnow\b/.test(classes), `this month's mark in ${screen}`);
+    }
+
+    const words = await read("[aria-pressed=true] :is(b, small, .name), .initials .now");
+    assert.ok(words.length > 0 || screen === "Family record");
+    assert.deepEqual(words.filter((word) => !word.isLegible), [], `words in ${screen}`);
+  }
+}
+
 const signs = { growing: "#", maybe: "?", resting: ".", blank: " " };
 const sketch = (months) => months.map((month) => signs[month.outlook]).join("");
 const resize = (width) =>
-  send("Emulation.setDeviceMetricsOverride", { width, height: 1400, deviceScaleFactor: 2, mobile: true });
+  send("Emulation.setDeviceMetricsOverride", { width, height: 2000, deviceScaleFactor: 2, mobile: true });
 
 // Presses these controls, takes a screenshot, and returns a way to read it.
 async function look(...labels) {
@@ -156,7 +180,17 @@ async function openTab() {
 try {
   for (const theme of ["light", "dark"]) {
     await openTab();
-    await checkTheme(theme);
+    await forceColours(theme);
+    await checkNewKennel();
+    await checkEveryScreen();
+
+    // This month's mark moves onto other squares, and the grown puppies' bars are left open.
+    for (const [months, width] of [[4, 320], [8, 1280]]) {
+      await resize(width);
+      await look(...Array(months).fill("Next month"));
+      await checkEveryScreen();
+    }
+
     console.log(`The ${theme} theme can be read.`);
   }
 } finally {
