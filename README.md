@@ -21,6 +21,8 @@ It's written in Stet, and drawn in HTML and SVG. Stet's pages are experimental, 
 - **A visit.** Its picture, caption and tick agree, however much a dog has to spare. A dog that passes a bowl gets its nose to the food: down to it, straight ahead, or by a ramp if the food is above its nose, and the caption says which. A tall dog is patted on the head, and rings the bell from higher up the rope. In any window of at least 568 × 320 or 320 × 568, the whole picture, the caption and the buttons are in view together, and only the list scrolls. Toasts from earlier moves are hidden meanwhile.
 - **Family record.** It has every dog, with its parents, its growth and its home. In the tree, a line touches only the parent and the puppy that it joins. Lines may cross, but run together only from one parent or to one litter. Choosing a dog marks the lines to its parents and its puppies. The tree opens on the chosen dog, with names of at least 11 px, and does so again if its frame or its own size changes. Drag it or use the arrow keys, and zoom out to see everyone. It moves to any dog that's chosen or tabbed to.
 
+In a high-contrast theme, light or dark, a month on any chart or bar is solid if the part grows, striped if it might and hollow if it doesn't, and this month has a ring. A chosen dog's tile has a thick edge.
+
 The kennel is saved in the browser, where it's shared by the tabs and outlasts a crash. *Start a new kennel* asks first, and then erases the kennel and its record, and ends any visit or half-made pairing in every tab. A save that can't be read, or that fails the checks below, gives way to an older one if there is one, or else to a new kennel, and the page says so.
 
 ## Limits
@@ -83,6 +85,7 @@ This makes the tables of meals and residents part of the saved format. Changing 
 - That Town's row shows the chosen dog whole on a phone, however it came to be chosen.
 - That the names on the street are whole and clear of each other, from 320 to 1920 px, with the widest letters. Their size is set in the style sheet.
 - That a visit is all in view: scene by scene on three small phones, and with the longest words in 19 windows.
+- That the charts, the bars and the chosen dogs' names can be read in high contrast. test/forced_colours.mjs reads their pixels in the light and dark themes that Chromium emulates.
 - Saving, two tabs at once, and fitting a phone. Surviving a crash rests on Stet's storage, and was tried by hand.
 - That the keyboard's focus stays clear of the top bar, and that the button which places a dog never appears where *Skip* or *Close* was.
 

@@ -45,3 +45,8 @@ h3 { font-size: 1.2rem }
 .tile[aria-pressed=true] { border-color: var(--ink); background: #fdeec6; box-shadow: 0 0 0 1px var(--ink) }
 .tile b { font: 700 1rem var(--font-heading); overflow-wrap: anywhere }
 .tile .picture { width: 100%; height: 3.6rem }
+
+/* In a high-contrast theme, a chosen tile has the same colours as the rest, and a thick edge. */
+@media (forced-colors: active) {
+  .tile[aria-pressed=true] { forced-color-adjust: auto; border: 4px solid Highlight; background: ButtonFace; color: ButtonText }
+}

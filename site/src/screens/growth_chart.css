@@ -19,3 +19,13 @@
 
 .legend { --part: #94836d; display: flex; flex-wrap: wrap; gap: 0 1rem; font-size: 0.8rem }
 .legend i { display: inline-block; width: 1.1em; height: 1.1em; margin-right: 0.35em; vertical-align: -0.2em }
+
+/* In a high-contrast theme, a month is solid, striped or hollow, in the theme's own colours. */
+@media (forced-colors: active) {
+  .month-growing, .month-maybe, .month-resting { forced-color-adjust: none; border: 1px solid CanvasText }
+  .month-growing { background: CanvasText }
+  .month-maybe { background: repeating-linear-gradient(135deg, CanvasText 0 2px, Canvas 2px 4px) }
+  .month-resting { background: Canvas }
+  .now { forced-color-adjust: none; outline: 2px solid Highlight; box-shadow: inset 0 0 0 1px Canvas }
+  .initials .now { background: Highlight; box-shadow: none; color: HighlightText }
+}

@@ -8,3 +8,9 @@ footer { display: flex; flex-wrap: wrap; align-items: center; gap: 0.5rem 1rem; 
 @media (width < 1100px) {
   .match { grid-template-columns: minmax(0, 1fr) }
 }
+
+/* In a high-contrast theme, the bars need room for their edges and stripes, and mustn't fade. */
+@media (forced-colors: active) {
+  .bars { --bar-height: 9px }
+  .tile:disabled { opacity: 1 }
+}
