@@ -144,8 +144,11 @@ const profile = mkdtempSync(join(tmpdir(), "kennel-"));
 const browser = spawn(
   process.env.CHROME ?? process.env.CHROME_PATH ?? "chromium",
   ["--headless", "--no-sandbox", "--remote-debugging-pipe", `--user-data-dir=${profile}`],
-  { stdio: ["ignore", "ignore", "ignore", "pipe", "pipe"] },
+  { stdio: ["ignore", "ignore", "pipe", "pipe", "pipe"] },
 );
+
+// Chromium's helpers share its standard error, so this waits until none can write to the profile.
+browser.stderr.resume();
 const closed = once(browser, "close");
 
 // The DevTools protocol ends each message with a zero byte.

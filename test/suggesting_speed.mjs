@@ -81,8 +81,11 @@ const address = `http://127.0.0.1:${server.address().port}/`;
 const browser = spawn(
   process.env.CHROME ?? process.env.CHROME_PATH ?? "chromium",
   ["--headless", "--no-sandbox", "--remote-debugging-pipe", `--user-data-dir=${profile}`, address],
-  { stdio: ["ignore", "ignore", "ignore", "pipe", "pipe"] },
+  { stdio: ["ignore", "ignore", "pipe", "pipe", "pipe"] },
 );
+
+// Chromium's helpers share its standard error, so this waits until none can write to the profile.
+browser.stderr.resume();
 const closed = once(browser, "close");
 try {
   const [{ ms, pairs }] = await once(server, "timed", { signal: AbortSignal.timeout(50_000) });
