@@ -29,6 +29,7 @@ The kennel is saved in the browser, where it's shared by the tabs and outlasts a
 
 - **A kennel has no backup.** It's only in the browser, and can't be downloaded or restored, so clearing the site's data loses it. A save that can't be read is kept in storage, but the page has no way to get it back.
 - **Saves that are edited by hand get only the checks below.** One with a dog taken off the end of the record is read. So is one that's set to month 2^56, where *Next month* then panics. Play can't lead to either.
+- **A very wide name overhangs its card in the family tree.** Fourteen Ws do, and can still be read.
 - **Two kennels have no stamp:** a browser's first, and the one that follows a cleared save. So a move that was meant for one of those can be made in the other.
 
 ## The rules that it keeps
