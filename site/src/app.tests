@@ -1,5 +1,5 @@
 import test_tabs { css, open_blank_tab, open_tab, role }
-import ./rules/saves { save_with }
+import ./testing/edited_saves { save_with }
 
 with test_tabs
 

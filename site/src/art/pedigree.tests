@@ -1,4 +1,4 @@
-import ../rules/breeder { finished_game }
+import ../testing/breeder { finished_game }
 
 test "in a large family, every dog is to the right of its parents, with a place to itself" {
   dogs = finished_game().dogs

@@ -2,11 +2,11 @@
 // drawn. Duchess is 60 cm tall, with a back of 52 cm and ears that end 19 cm from the ground.
 import json
 import test_tabs { BrowserTab, becomes_true, css, open_tab }
-import ../rules/breeder { grown_kennel }
 import ../rules/households { home_of }
 import ../rules/hurdles { Fixture }
 import ../rules/kennel { Kennel }
-import ../rules/saves { changed, save_with }
+import ../testing/edited_saves { changed, save_with }
+import ../testing/kennels { grown_kennel }
 
 with test_tabs
 

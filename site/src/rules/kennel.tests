@@ -1,33 +1,13 @@
+import ../testing/kennels {
+  after_months, bolster, button, duchess, grown_kennel, marigold, pip, raise, spindle,
+}
 import ./body { Body }
 import ./genes { Gene, Schedule, all_genes }
 import ./news { advice }
 
-const marigold = 0
-const bolster = 1
-const duchess = 2
-const spindle = 3
-const pip = 4
-const button = 5
-
-fn raise(edit kennel: Kennel, months: Int) {
-  for month in 0..months {
-    kennel.pass_month(month)
-    for id in kennel.boarders() {
-      kennel.tend(id, :measure)
-      kennel.tend(id, :refit)
-    }
-  }
-}
-
-fn after_months(count: Int) -> Kennel {
-  var kennel = Kennel()
-  raise(edit kennel, count)
-  kennel
-}
-
 test "the first twins are born alike and end up nothing alike" {
   expect Kennel().dogs[pip].body() == Kennel().dogs[button].body()
-  dogs = after_months(12).dogs
+  dogs = grown_kennel().dogs
   expect dogs[pip].body() == Body { legs: 76, back: 44, ears: 13, muzzle: 18 }
   expect dogs[button].body() == Body { legs: 10, back: 36, ears: 37, muzzle: 6 }
 }
@@ -56,7 +36,7 @@ test "puppies, close kin and a full kennel can't have a litter" {
   expect kennel.pair(pip, bolster, Picks(), 0) fails Refusal.not_ready
   expect kennel.pair(bolster, 99, Picks(), 0) fails Refusal.not_here
 
-  kennel = after_months(12)
+  kennel = grown_kennel()
   expect kennel.pair(pip, pip, Picks(), 0) fails Refusal.close_kin
   expect kennel.pair(pip, button, Picks(), 0) fails Refusal.close_kin
   expect kennel.pair(duchess, pip, Picks(), 0) fails Refusal.close_kin

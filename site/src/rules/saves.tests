@@ -1,23 +1,11 @@
 // Which saves are read, and which are set aside. Each damaged one is a real save with one change.
 import json
 import random
+import ../testing/edited_saves { changed, real_save, save_with }
+import ../testing/random_play { play_at_random }
 import ./dog { Home }
 import ./households { home_of, newcomer_for }
 import ./kennel { Kennel }
-import ./play { play_at_random }
-
-// The game's first version wrote this, in its fourteenth month. Marigold (0) lives with a newcomer
-// and Bolster (1) with Captain Okafor. Trestle (6) and Mop (7) are four months old.
-const real_save: [u8] = embed "first_version_save.json"
-
-// A path such as "dogs.1.name" says where the JSON value goes.
-pub fn changed(save: [u8], path: Str, value: Str) -> Text {
-  var tree = json.parse(save).tree()
-  if not tree.put_at(path.split('.').list(), json.parse(value).tree()) { panic("no such path") }
-  tree.json()
-}
-
-pub fn save_with(path: Str, value: Str) -> Text { changed(real_save, path, value) }
 
 fn is_read(path: Str, value: Str) -> Bool {
   json.try_decode<Kennel>(save_with(path, value)) is not none

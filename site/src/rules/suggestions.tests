@@ -1,11 +1,11 @@
 // The suggestions, against a slow model that tries every set of picks on the pairing screen's odds.
+import ../testing/random_play { play_at_random }
 import ./body { grown_on }
 import ./genes { all_genes }
 import ./households { home_of }
 import ./kennel { Kennel }
 import ./odds { Plan, odds }
 import ./pairing { Picks, Side }
-import ./play { play_at_random }
 import ./residents { Resident }
 
 fn all_picks() -> List<Picks> {

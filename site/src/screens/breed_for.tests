@@ -1,8 +1,8 @@
 import json
 import test_tabs { BrowserTab, css, open_tab }
-import ../rules/families { random_family }
+import ../testing/families { random_family }
 import ./resident_choice {
-  give_bolster_away_unheard, give_bolster_to_the_captain, mean, raise, saved_in,
+  give_bolster_away_unheard, give_bolster_to_the_captain, mean, pass_months_refitting, saved_in,
 }
 
 with test_tabs
@@ -158,7 +158,7 @@ test "pairs are still suggested when the beds are full" {
 
 test "a grown puppy is suggested, but never with a parent or its twin" {
   tab = open_tab("/")
-  raise(tab, 12)
+  pass_months_refitting(tab, 12)
   breed_for(tab, "Mr Longfellow")
   expect suggested(tab)
     == ["Marigold × Duchess up to 100%", "Bolster × Pip up to 100%", "Spindle × Pip up to 100%"]

@@ -1,10 +1,11 @@
 // These read the tree back from the page, and know nothing of how it's laid out.
 import json
 import test_tabs { BoundingBox, BrowserTab, css, open_tab }
-import ../rules/breeder { finished_game, raise_and_place_everyone }
-import ../rules/families { family_of_48, random_family }
 import ../rules/kennel { Kennel }
 import ../rules/pairing { Picks }
+import ../testing/breeder { finished_game }
+import ../testing/families { family_of_48, random_family }
+import ../testing/kennels { raise_and_place_everyone }
 
 with test_tabs
 

@@ -1,5 +1,5 @@
 import test_tabs { BrowserTab, css, open_tab }
-import ./resident_choice { mean, raise }
+import ./resident_choice { mean, pass_months_refitting }
 
 with test_tabs
 
@@ -41,7 +41,7 @@ test "a forecast widens until the puppy is measured, warns of discomfort, and co
 // It's then August, year 1.
 pub fn five_months_in() -> BrowserTab {
   tab = open_tab("/")
-  raise(tab, 5)
+  pass_months_refitting(tab, 5)
   tab
 }
 
@@ -75,9 +75,9 @@ test "a forecast counts down to the month in which the puppy is grown" {
   }
 
   expect due(tab, "Marigold") == ""
-  raise(tab, 6)
+  pass_months_refitting(tab, 6)
   expect due(tab, "Pip") == "Grown in March, year 2, in 1 month."
-  raise(tab, 1)
+  pass_months_refitting(tab, 1)
   expect tab.texts(css(".date")) == ["March, year 2"] and tab.count(css(".forecast")) == 0
 }
 
@@ -92,9 +92,9 @@ test "twins whose parts all stop early are grown before an older puppy" {
     tab.reload()
   }
 
-  raise(tab, 5)
+  pass_months_refitting(tab, 5)
   expect due(tab, "Mop") == "Grown in February, year 2, in 1 month."
-  raise(tab, 1)
+  pass_months_refitting(tab, 1)
   expect tab.texts(css(".date")) == ["February, year 2"]
   expect due(tab, "Trestle") == "" and due(tab, "Mop") == ""
   expect due(tab, "Pip") == "Grown in March, year 2, in 1 month."

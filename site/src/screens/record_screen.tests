@@ -1,6 +1,6 @@
 import json
 import test_tabs { BoundingBox, BrowserTab, css, open_tab, wait }
-import ../rules/families { family_of_48, random_family }
+import ../testing/families { family_of_48, random_family }
 import ./family_tree { record_of }
 
 with test_tabs

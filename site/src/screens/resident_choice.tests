@@ -9,7 +9,7 @@ pub fn mean(tab: BrowserTab, dog: Str, resident: Str) {
   tab.type("Meant for", resident)
 }
 
-pub fn raise(tab: BrowserTab, months: Int) {
+pub fn pass_months_refitting(tab: BrowserTab, months: Int) {
   for _ in 0..months {
     for step in ["Next month", "Measure and refit everyone"] { tab.click(step) }
   }
@@ -80,6 +80,6 @@ test "the advice names a dog and its household, and prefers one that it's meant 
   tab.click("Next month")
   expect tab.texts(css(".bulletin strong")) == ["Bolster would suit Captain Okafor."]
   mean(tab, "Button", "Miss Pym")
-  raise(tab, 11)
+  pass_months_refitting(tab, 11)
   expect tab.texts(css(".bulletin strong")) == ["Button would suit Miss Pym."]
 }

@@ -1,11 +1,12 @@
 import json
 import random
 import test_tabs { BrowserTab, css, open_tab }
-import ../rules/breeder { finished_game, grown_kennel }
 import ../rules/households { home_of }
 import ../rules/kennel { Kennel }
 import ../rules/looks { longest_name }
-import ../rules/saves { changed }
+import ../testing/breeder { finished_game }
+import ../testing/edited_saves { changed }
+import ../testing/kennels { grown_kennel }
 
 with test_tabs
 

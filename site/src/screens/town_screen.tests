@@ -1,8 +1,8 @@
 import json
 import test_tabs { BrowserTab, css, open_tab }
-import ../rules/breeder { grown_kennel }
 import ../rules/kennel { Kennel }
 import ../rules/pairing { Picks }
+import ../testing/kennels { grown_kennel }
 import ./puppy_forecast { five_months_in }
 import ./resident_choice { mean, saved_in }
 

@@ -1,9 +1,9 @@
 import json
 import test_tabs { BoundingBox, BrowserTab, becomes_true, css, open_tab, wait }
-import ../rules/breeder { grown_kennel }
 import ../rules/households { home_of }
 import ../rules/looks { longest_name }
-import ../rules/saves { changed, save_with }
+import ../testing/edited_saves { changed, save_with }
+import ../testing/kennels { grown_kennel }
 
 with test_tabs
 

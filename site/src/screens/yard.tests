@@ -1,11 +1,11 @@
 import json
 import test_tabs { BrowserTab, css, open_tab, wait }
-import ../rules/breeder { raise_and_place_everyone }
 import ../rules/genes { Gene }
 import ../rules/kennel { Kennel }
 import ../rules/pairing { Picks }
+import ../testing/kennels { raise, raise_and_place_everyone }
 import ./puppy_forecast { five_months_in, pair_for_six_months, pair_for_twelve_months }
-import ./resident_choice { raise }
+import ./resident_choice { pass_months_refitting }
 
 with test_tabs
 
@@ -42,9 +42,9 @@ test "a puppy's label and its visit buttons count down until it can visit" {
   tab = five_months_in()
   expect labels(tab) == ["grown", "grown", "grown", "grown", "7 months to go", "7 months to go"]
   expect disabled_visits(tab) == ["Pip can visit in 7 months"]
-  raise(tab, 6)
+  pass_months_refitting(tab, 6)
   expect labels(tab)[4] == "1 month to go" and disabled_visits(tab) == ["Pip can visit in 1 month"]
-  raise(tab, 1)
+  pass_months_refitting(tab, 1)
   expect labels(tab)[4] == "grown" and disabled_visits(tab) == []
   for step in ["Town", "Visit Mr Longfellow with Pip", "Skip"] { tab.click(step) }
   expect tab.is_visible("Let Pip stay")
@@ -55,7 +55,7 @@ test "each puppy has its own wait, and a grown one has none even if it isn't mea
   pair_for_six_months(tab)
   expect labels(tab)[4..]
     == ["7 months to go", "7 months to go", "6 months to go", "6 months to go"]
-  raise(tab, 5)
+  pass_months_refitting(tab, 5)
   tab.click("Next month")
   expect labels(tab)[4..] == ["1 month to go", "1 month to go", "grown", "grown"]
 }
@@ -77,7 +77,7 @@ test "looking at the waits leaves the save as it was" {
 
 test "a wait can end while Town is showing it" {
   tab = five_months_in()
-  raise(tab, 6)
+  pass_months_refitting(tab, 6)
   for step in ["Town", "Next month"] { tab.click(step) }
   expect tab.texts(css(".tile small"))[4..] == ["grown", "grown"]
   expect tab.is_enabled("Visit Mr Longfellow with Pip")
@@ -123,11 +123,7 @@ fn crowded_yard() -> Kennel {
   picks[Gene { part: :back, edge: :stop }] = :first
   picks[Gene { part: :muzzle, edge: :stop }] = :second
   for seed in 0..3 { kennel.pair(1, 3, picks, seed) }
-  for _ in 0..12 {
-    kennel.pass_month(0)
-    kennel.measure_and_refit()
-  }
-
+  raise(edit kennel, 12)
   kennel.pair(0, 2, Picks(), 0)
   kennel
 }

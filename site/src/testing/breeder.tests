@@ -1,12 +1,11 @@
-// A patient breeder, who plays by the rules to show that the game can be finished.
-import ./body { Diet, grown_on }
-import ./care { Care }
-import ./dog { DogId }
-import ./genes { Genes, Part, Schedule, all_genes }
-import ./households { Household }
-import ./kennel { Kennel }
-import ./pairing { Picks, most_picks }
-import ./residents { Resident }
+// A patient breeder, who plays by the rules until every resident has a dog.
+import ../rules/body { Diet, grown_on }
+import ../rules/dog { DogId }
+import ../rules/genes { Genes, Part, Schedule, all_genes }
+import ../rules/households { Household }
+import ../rules/kennel { Kennel }
+import ../rules/pairing { Picks, most_picks }
+import ./kennels { raise_and_place_everyone }
 
 // Genes that the founders have between them, and a diet, that would suit the household.
 fn plan_for(household: Household, kennel: Kennel) -> (Genes, Diet) {
@@ -71,35 +70,6 @@ fn breed_toward(edit kennel: Kennel, wanted: Genes) {
   kennel.pair(first, second, picks, kennel.month)
 }
 
-pub fn raise_and_place_everyone(edit kennel: Kennel, diet: Diet) {
-  while not kennel.boarders().is_empty() {
-    for id in kennel.boarders() {
-      kennel.tend(id, :set_care(Care { ..kennel.dogs[id].care, diet }))
-      kennel.tend(id, :measure)
-      kennel.tend(id, :refit)
-      if not kennel.dogs[id].is_grown() { continue }
-      body = kennel.dogs[id].body()
-      offers =
-        kennel.waiting.filter(household => household.accepts(body)).map(household => household.who)
-      who = offers.max_by(who => who is :resident(_)) else continue
-      kennel.place(id, who)
-    }
-
-    kennel.pass_month(kennel.month)
-  }
-}
-
-// A new kennel after twelve months on regular meals, in which Pip and Button are grown.
-pub fn grown_kennel() -> Kennel {
-  var kennel = Kennel()
-  for _ in 0..12 {
-    kennel.pass_month(0)
-    kennel.measure_and_refit()
-  }
-
-  kennel
-}
-
 pub fn finished_game() -> Kennel {
   var kennel = Kennel()
   raise_and_place_everyone(edit kennel, :regular)
@@ -113,10 +83,4 @@ pub fn finished_game() -> Kennel {
       raise_and_place_everyone(edit kennel, diet)
     }
   }
-}
-
-test "every resident can be suited, and every dog bred on the way finds a home" {
-  kennel = finished_game()
-  expect Resident.all.all(resident => kennel.dog_living_with(:resident(resident)) is not none)
-  expect kennel.boarders().is_empty()
 }

@@ -1,9 +1,9 @@
-// Large families, bred by the rules, for the tests of the family record.
+// Large families, bred by the rules, for tests that need a long record.
 import random
-import ./breeder { raise_and_place_everyone }
-import ./dog { DogId }
-import ./kennel { Kennel }
-import ./pairing { Picks }
+import ../rules/dog { DogId }
+import ../rules/kennel { Kennel }
+import ../rules/pairing { Picks }
+import ./kennels { raise_and_place_everyone }
 
 // Each line is a generation's parents, from the second's to the seventh's. The founders (0 to 3)
 // are paired with dogs of the third (12 to 19), the fourth (20 to 27) and the sixth.
