@@ -1,4 +1,7 @@
 import test_tabs { css, open_blank_tab, open_tab, role }
+import ./testing/browser_storage {
+  store_earlier_save, store_save, stored_earlier_save, stored_save,
+}
 import ./testing/edited_saves { save_with }
 
 with test_tabs
@@ -33,8 +36,8 @@ test "starting again asks first, and forgets a half-made pairing" {
 test "a save in which a gene comes from neither parent is set aside" {
   tab = open_tab("/")
   tab.click("Next month")
-  saved = tab.stored(:unsent, "kennel") else panic("a month has been saved")
-  tab.store(:unsent, "kennel", saved.replace(`{"start":0,"stop":12}`, `{"start":1,"stop":12}`))
+  saved = stored_save(tab) else panic("a month has been saved")
+  store_save(tab, saved.replace(`{"start":0,"stop":12}`, `{"start":1,"stop":12}`))
   tab.reload()
   expect tab.has_text(css(".alert"), "couldn’t be read")
   expect tab.texts(css(".date")) == ["March, year 1"]
@@ -42,7 +45,7 @@ test "a save in which a gene comes from neither parent is set aside" {
 
 test "a save with no dogs is set aside, and the family record still opens" {
   tab = open_tab("/")
-  tab.store(:unsent, "kennel", save_with("dogs", "[]"))
+  store_save(tab, save_with("dogs", "[]"))
   tab.reload()
   tab.click("Family record")
   expect tab.has_text(css(".alert"), "couldn’t be read")
@@ -51,10 +54,10 @@ test "a save with no dogs is set aside, and the family record still opens" {
 
 test "a save in which Captain Okafor's home lists no hurdles is set aside" {
   tab = open_tab("/")
-  tab.store(:unsent, "kennel", save_with("dogs.1.name", `"Rex"`))
+  store_save(tab, save_with("dogs.1.name", `"Rex"`))
   tab.reload()
   expect tab.count(css(".alert")) == 0 and tab.texts(css(".score")) == ["1 of 12 homes"]
-  tab.store(:unsent, "kennel", save_with("dogs.1.home.household.hurdles", "[]"))
+  store_save(tab, save_with("dogs.1.home.household.hurdles", "[]"))
   tab.reload()
   expect tab.has_text(css(".alert"), "couldn’t be read")
   expect tab.texts(css(".score")) == ["0 of 12 homes"]
@@ -163,7 +166,7 @@ const unfinished: List<List<Text>> = [
 
 test "after a fresh start, a tab shows just what one that's newly opened does" {
   (tab, other) = (open_tab("/"), open_tab("/"))
-  tab.store(:unsent, "kennel", save_with("dogs.1.name", `"Rex"`))
+  store_save(tab, save_with("dogs.1.name", `"Rex"`))
   for step in unfinished[each(0..unfinished.size)] { tab.click(step) }
   for step in ["Start a new kennel", "Start again"] { other.click(step) }
   other.reload()
@@ -178,7 +181,7 @@ test "after a fresh start, a tab shows just what one that's newly opened does" {
 test "a tab that has slept through a fresh start makes no move in the new kennel" {
   (tab, elsewhere) = (open_tab("/"), open_tab("/", browser: "elsewhere"))
   for step in ["Start a new kennel", "Start again"] { elsewhere.click(step) }
-  fresh = elsewhere.stored(:unsent, "kennel")
+  fresh = stored_save(elsewhere)
   steps = each<List<Text>>(
     ["Next month"],
     ["Hearty"],
@@ -186,9 +189,9 @@ test "a tab that has slept through a fresh start makes no move in the new kennel
     ["Pairing", "Pair them"],
     ["Town", "Bolster", "Visit Captain Okafor with Bolster", "Skip", "Let Bolster stay"],
   )
-  tab.store(:unsent, "kennel", fresh, is_heard: false)
+  store_save(tab, fresh, is_heard: false)
   for step in steps { tab.click(step) }
-  expect tab.stored(:unsent, "kennel") == fresh
+  expect stored_save(tab) == fresh
 
   // It has caught up by the next move.
   tab.click("Next month")
@@ -208,30 +211,30 @@ test "a placed dog is still in the record after the browser is killed" {
 
 test "a kennel that an earlier version saved is played on, until a fresh start erases it" {
   (tab, save) = (open_blank_tab(), save_with("dogs.1.name", `"Rex"`))
-  tab.store(:local, "kennel", save)
+  store_earlier_save(tab, save)
   tab.visit("/")
   expect tab.texts(css(".score, .date, .alert")) == ["1 of 12 homes", "April, year 2"]
   tab.click("Next month")
   tab.reload()
   expect tab.texts(css(".score, .date, .alert")) == ["1 of 12 homes", "May, year 2"]
 
-  tab.store(:unsent, "kennel", "damaged")
+  store_save(tab, "damaged")
   expect tab.has_text(css(".alert"), "an older one") and tab.is_visible("May, year 2")
   tab.reload()
   expect tab.has_text(css(".alert"), "an older one") and tab.is_visible("April, year 2")
   for step in ["Start a new kennel", "Start again"] { tab.click(step) }
   tab.reload()
   expect tab.texts(css(".score, .date, .alert")) == ["0 of 12 homes", "March, year 1"]
-  expect tab.stored(:local, "kennel") is none
+  expect stored_earlier_save(tab) is none
 }
 
 test "an earlier version's save that can't be read is reported, and left as it is" {
   tab = open_blank_tab()
-  tab.store(:local, "kennel", "damaged")
+  store_earlier_save(tab, "damaged")
   tab.visit("/")
   expect tab.has_text(css(".alert"), "couldn’t be read, so this is a new one")
   tab.click("Next month")
-  expect tab.count(css(".alert")) == 0 and tab.stored(:local, "kennel") == "damaged"
+  expect tab.count(css(".alert")) == 0 and stored_earlier_save(tab) == "damaged"
 }
 
 test "a stamped kennel can be played on when its save is full, damaged or cleared" {
@@ -239,8 +242,8 @@ test "a stamped kennel can be played on when its save is full, damaged or cleare
   tab.click("Next month")
   tab.set_storage_full(trouble == "full")
   for step in ["Start a new kennel", "Start again"] { tab.click(step) }
-  if trouble == "damaged" { tab.store(:unsent, "kennel", "damaged") }
-  if trouble == "cleared" { tab.store(:unsent, "kennel", none) }
+  if trouble == "damaged" { store_save(tab, "damaged") }
+  if trouble == "cleared" { store_save(tab, none) }
   tab.click("Next month")
   tab.set_storage_full(false)
   tab.click("Next month")

@@ -5,6 +5,7 @@ import test_tabs { BrowserTab, becomes_true, css, open_tab }
 import ../rules/households { home_of }
 import ../rules/hurdles { Fixture }
 import ../rules/kennel { Kennel }
+import ../testing/browser_storage { store_save }
 import ../testing/edited_saves { changed, save_with }
 import ../testing/kennels { grown_kennel }
 
@@ -21,7 +22,7 @@ fn at_crux(hurdle: Hurdle) -> BrowserTab {
   hurdles[scene] = hurdle
 
   tab = open_tab("/")
-  tab.store(:unsent, "kennel", save_with("waiting.4.hurdles", json.encode(hurdles)))
+  store_save(tab, save_with("waiting.4.hurdles", json.encode(hurdles)))
   watch(tab, "Duchess", "Mr Adeyemi", scene)
   tab
 }
@@ -102,7 +103,7 @@ test "the dust is drawn swept ahead of the ear, or else left lying below it" {
 // The grown kennel, with The Great Zofia waiting in Miss Pym's place.
 fn with_zofia_waiting() -> BrowserTab {
   (tab, zofia) = (open_tab("/"), json.encode(home_of(:stilt_walker, 12)))
-  tab.store(:unsent, "kennel", changed(json.encode(grown_kennel()), "waiting.2", zofia))
+  store_save(tab, changed(json.encode(grown_kennel()), "waiting.2", zofia))
   tab
 }
 

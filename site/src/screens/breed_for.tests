@@ -1,8 +1,9 @@
 import json
 import test_tabs { BrowserTab, css, open_tab }
+import ../testing/browser_storage { store_save, stored_kennel }
 import ../testing/families { random_family }
 import ./resident_choice {
-  give_bolster_away_unheard, give_bolster_to_the_captain, mean, pass_months_refitting, saved_in,
+  give_bolster_away_unheard, give_bolster_to_the_captain, mean, pass_months_refitting,
 }
 
 with test_tabs
@@ -84,7 +85,7 @@ test "Breed for returns to nobody in every tab when its resident gets a dog" {
   expect tab.value("Breed for") == "nobody" and other.value("Breed for") == "nobody"
   expect third.value("Breed for") == "cat_owner"
   tab.click("Pair them")
-  expect saved_in(tab).dogs[6..].map(dog => dog.meant_for) == [none, none]
+  expect stored_kennel(tab).dogs[6..].map(dog => dog.meant_for) == [none, none]
 }
 
 test "a pairing is refused if its resident has got a dog, though the tab hasn't heard" {
@@ -93,7 +94,7 @@ test "a pairing is refused if its resident has got a dog, though the tab hasn't 
   give_bolster_away_unheard(tab)
   tab.click("Pair them")
   expect tab.is_visible("That household isn’t looking for a dog any more.")
-  expect saved_in(tab).dogs.size == 6 and tab.value("Breed for") == "nobody"
+  expect stored_kennel(tab).dogs.size == 6 and tab.value("Breed for") == "nobody"
 }
 
 test "the pairs that have a chance are suggested, and choosing one selects both with no picks" {
@@ -130,10 +131,11 @@ test "if no pair has a chance, the nearest are suggested" {
     "Bolster × Spindle misses by 49 cm",
   ]
 
-  before = saved_in(tab).dogs
+  before = stored_kennel(tab).dogs
   for step in ["Kennel", "Measure and refit everyone", "Pairing"] { tab.click(step) }
   expect suggested(tab) == ["Marigold × Duchess up to 100%"]
-  expect saved_in(tab).dogs.filter(dog => not before.has(dog)).map(dog => dog.name) == ["Duchess"]
+  expect stored_kennel(tab).dogs.filter(dog => not before.has(dog)).map(dog => dog.name)
+    == ["Duchess"]
 }
 
 test "if no dogs can be paired, it says so" {
@@ -176,7 +178,7 @@ test "an earlier save with 50 dogs loads with no dog meant for anybody, and all 
 
   tab = open_tab("/")
   tab.resize(320, 568)
-  tab.store(:unsent, "kennel", save)
+  store_save(tab, save)
   tab.reload()
   expect tab.count(css(".alert")) == 0 and tab.count(css(".bones dd")) == 4
   resident = tab.texts(css("option"))[1]
@@ -203,7 +205,7 @@ test "the keyboard can choose a resident, and suggestions with the widest names 
   }
 
   tab.press_in("Meant for", "down")
-  expect saved_in(tab).dogs[1].meant_for == :bargee and tab.is_focused("Meant for")
+  expect stored_kennel(tab).dogs[1].meant_for == :bargee and tab.is_focused("Meant for")
   tab.click("Pairing")
   tab.press_in("Breed for", "down")
   expect suggested(tab).size == 3 and tab.is_focused("Breed for")

@@ -2,6 +2,7 @@ import json
 import random
 import test_tabs { BrowserTab, css, open_tab }
 import ../rules/kennel { Kennel }
+import ../testing/browser_storage { store_save, stored_save }
 
 with test_tabs
 
@@ -130,7 +131,7 @@ test "a newborn doesn't get a name that another dog has in other capitals" {
 fn kennel_with_two_rexes() -> BrowserTab {
   tab = open_tab("/")
   save = json.encode(Kennel()).replace("Marigold", "Rex").replace("Spindle", "Rex")
-  tab.store(:unsent, "kennel", save)
+  store_save(tab, save)
   tab.reload()
   tab
 }
@@ -178,8 +179,8 @@ test "a name is refused in a tab that hasn't yet heard that it's taken" {
   tab = open_tab("/")
   tab.click("Spindle")
   spell(tab, "Re")
-  saved = tab.stored(:unsent, "kennel") else panic("each keystroke is saved")
-  tab.store(:unsent, "kennel", saved.replace("Marigold", "REX"), is_heard: false)
+  saved = stored_save(tab) else panic("each keystroke is saved")
+  store_save(tab, saved.replace("Marigold", "REX"), is_heard: false)
   tab.press("x")
   expect objection(tab) == "There’s already a REX in the family record."
   expect names_in_yard(tab)[..4] == ["REX", "Bolster", "Duchess", "Spindle"]

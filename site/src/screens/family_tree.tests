@@ -4,6 +4,7 @@ import test_tabs { BoundingBox, BrowserTab, css, open_tab }
 import ../rules/kennel { Kennel }
 import ../rules/pairing { Picks }
 import ../testing/breeder { finished_game }
+import ../testing/browser_storage { store_kennel }
 import ../testing/families { family_of_48, random_family }
 import ../testing/kennels { raise_and_place_everyone }
 
@@ -127,7 +128,7 @@ test "Bolster's lines lead to Trestle and Mop, and touch neither Pip nor Button"
 pub fn record_of(kennel: Kennel, window: (Int, Int) = (1280, 800)) -> BrowserTab {
   tab = open_tab("/")
   tab.resize(window.0, window.1)
-  tab.store(:unsent, "kennel", json.encode(kennel))
+  store_kennel(tab, kennel)
   tab.click("Family record")
   tab
 }

@@ -1,5 +1,5 @@
-import json
 import test_tabs { BoundingBox, BrowserTab, css, open_tab, wait }
+import ../testing/browser_storage { store_kennel }
 import ../testing/families { family_of_48, random_family }
 import ./family_tree { record_of }
 
@@ -114,7 +114,7 @@ test "any family can be read in any window, and the table brings back a dog that
 test "the tree can still be read when the window narrows, or another tab has bred more dogs" {
   set_time_limit(2m)
   tab = record_of(random_family(8, 1))
-  tab.store(:unsent, "kennel", json.encode(random_family(30, 1)))
+  store_kennel(tab, random_family(30, 1))
   wait(1s)
   expect_a_clear_view(tab)
   tab.resize(320, 568)

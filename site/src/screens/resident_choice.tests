@@ -1,6 +1,6 @@
-import json
 import test_tabs { BrowserTab, css, open_tab }
 import ../rules/kennel { Kennel }
+import ../testing/browser_storage { store_kennel, stored_kennel }
 
 with test_tabs
 
@@ -25,11 +25,7 @@ pub fn give_bolster_to_the_captain(tab: BrowserTab) {
 pub fn give_bolster_away_unheard(tab: BrowserTab) {
   var kennel = Kennel()
   kennel.place(1, :resident(:bargee))
-  tab.store(:unsent, "kennel", json.encode(kennel), is_heard: false)
-}
-
-pub fn saved_in(tab: BrowserTab) -> Kennel {
-  json.decode<Kennel>(tab.stored(:unsent, "kennel") else panic("a move has been saved"))
+  store_kennel(tab, kennel, is_heard: false)
 }
 
 test "who a dog is meant for can be set, changed and cleared, and shows on both their cards" {
@@ -63,7 +59,7 @@ test "it reserves nothing, and ends in every tab when the dog or the resident is
   expect tab.texts(css(".intended b")) == ["Button"]
     and other.texts(css(".intended b")) == ["Button"]
 
-  dogs = saved_in(tab).dogs
+  dogs = stored_kennel(tab).dogs
   expect dogs[1].is_placed() and dogs[1].meant_for is none and dogs[4] == Kennel().dogs[4]
 }
 
@@ -72,7 +68,7 @@ test "a tab that hasn't heard that a resident has a dog can't mean another for t
   give_bolster_away_unheard(tab)
   tab.type("Meant for", "Captain Okafor")
   expect tab.is_visible("That household isn’t looking for a dog any more.")
-  expect tab.value("Meant for") == "nobody" and saved_in(tab).dogs[4].meant_for is none
+  expect tab.value("Meant for") == "nobody" and stored_kennel(tab).dogs[4].meant_for is none
 }
 
 test "the advice names a dog and its household, and prefers one that it's meant for" {

@@ -5,6 +5,7 @@ import ../rules/households { home_of }
 import ../rules/kennel { Kennel }
 import ../rules/looks { longest_name }
 import ../testing/breeder { finished_game }
+import ../testing/browser_storage { store_kennel, store_save }
 import ../testing/edited_saves { changed }
 import ../testing/kennels { grown_kennel }
 
@@ -37,7 +38,7 @@ test "a newcomer takes a dog, but isn't one of the twelve" {
 
 test "the town celebrates when all twelve have their dogs" {
   (tab, kennel) = (open_tab("/"), finished_game())
-  tab.store(:unsent, "kennel", json.encode(kennel))
+  store_kennel(tab, kennel)
   expect tab.has_text(css(".bulletin"), "All twelve homes have their dogs")
   tab.click("Town")
   expect tab.count(css(".lit")) == 12 and tab.count(css(".finale .figure")) == 12
@@ -75,7 +76,7 @@ test "long names in the first three homes can each be read" {
 
   kennel.pass_month(0)
   tab = open_tab("/")
-  tab.store(:unsent, "kennel", json.encode(kennel))
+  store_kennel(tab, kennel)
   tab.click("Town")
   expect tab.texts(css(".lot"))[..4] == [first, second, "Captain Wobble", "Benny Crumb"]
   for width in [320, 390, 1280, 1920] {
@@ -109,7 +110,7 @@ test "any twelve names can each be read, on the street and under their photograp
   }
 
   tab = open_tab("/")
-  tab.store(:unsent, "kennel", save)
+  store_save(tab, save)
   tab.click("Town")
   expect tab.count(css(".lit")) == 12 and tab.count(css(".finale figcaption")) == 12
   for width in [320, 700, 1280, 1920] {
@@ -122,7 +123,7 @@ test "any twelve names can each be read, on the street and under their photograp
 test "the residents' own names are clear of each other while they wait" {
   set_time_limit(2m)
   (tab, everyone) = (open_tab("/"), Resident.all.map(resident => home_of(resident, 0)))
-  tab.store(:unsent, "kennel", changed(json.encode(Kennel()), "waiting", json.encode(everyone)))
+  store_save(tab, changed(json.encode(Kennel()), "waiting", json.encode(everyone)))
   tab.resize(320, 800)
   tab.click("Town")
   expect tab.count(css(".unmet")) == 0

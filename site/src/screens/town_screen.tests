@@ -2,9 +2,10 @@ import json
 import test_tabs { BrowserTab, css, open_tab }
 import ../rules/kennel { Kennel }
 import ../rules/pairing { Picks }
+import ../testing/browser_storage { store_kennel, store_save, stored_kennel }
 import ../testing/kennels { grown_kennel }
 import ./puppy_forecast { five_months_in }
-import ./resident_choice { mean, saved_in }
+import ./resident_choice { mean }
 
 with test_tabs
 
@@ -58,11 +59,11 @@ test "a growing puppy is judged by its forecast" {
 test "a Pip whose legs are really due to stop at 5 months shows all the same figures" {
   (tab, other) = (open_tab("/"), open_tab("/", browser: "elsewhere"))
   save = json.encode(Kennel()).replace(`{"start":0,"stop":12}`, `{"start":0,"stop":5}`)
-  other.store(:unsent, "kennel", save)
+  store_save(other, save)
   mean(tab, "Pip", "Mr Longfellow")
   mean(other, "Pip", "Mr Longfellow")
-  expect saved_in(tab).dogs[4].genes.legs.stop == 12
-    and saved_in(other).dogs[4].genes.legs.stop == 5
+  expect stored_kennel(tab).dogs[4].genes.legs.stop == 12
+    and stored_kennel(other).dogs[4].genes.legs.stop == 5
   for step in ["Town", "Kennel", "Light", "Town"] {
     tab.click(step)
     other.click(step)
@@ -82,7 +83,7 @@ test "on a phone, Town opens with the chosen dog in view, and names it on the vi
   set_time_limit(2m)
   tab = open_tab("/")
   tab.resize(each(320, 390), 800)
-  tab.store(:unsent, "kennel", json.encode(grown_kennel()))
+  store_kennel(tab, grown_kennel())
   for step in ["Button", "Town"] { tab.click(step) }
   expect chosen_in_view(tab) == "Button" and tab.is_enabled("Visit Miss Pym with Button")
   tab.click("Marigold")
@@ -111,13 +112,13 @@ test "however the choice is made, Town shows and names that dog, and the page st
   var kennel = grown_kennel()
   (tab, (width, height)) = (open_tab("/"), each((320, 568), (568, 320)))
   tab.resize(width, height)
-  tab.store(:unsent, "kennel", json.encode(kennel))
+  store_kennel(tab, kennel)
   tab.click("Town")
   expect_to_be_about(tab, "Pip")
 
   // Until one is chosen, it's the youngest, which another tab can change.
   kennel.pair(0, 3, Picks(), 0)
-  tab.store(:unsent, "kennel", json.encode(kennel))
+  store_kennel(tab, kennel)
   expect_to_be_about(tab, "Trestle")
 
   // This press doesn't scroll its target into view, as a test's click does.
@@ -130,7 +131,7 @@ test "however the choice is made, Town shows and names that dog, and the page st
 
   // The chosen dog moves along the row, and then leaves it.
   kennel.place(1, :resident(:bargee))
-  tab.store(:unsent, "kennel", json.encode(kennel))
+  store_kennel(tab, kennel)
   expect_to_be_about(tab, "Spindle")
   tab.click("Pip")
   for step in ["Visit Mr Longfellow with Pip", "Skip", "Let Pip stay"] { tab.click(step) }
@@ -150,7 +151,7 @@ test "the widest names can be read whole on the visit buttons, on the narrowest 
   set_time_limit(2m)
   tab = open_tab("/")
   tab.resize(320, 568)
-  tab.store(:unsent, "kennel", json.encode(grown_kennel()))
+  store_kennel(tab, grown_kennel())
   for (dog, name) in [("Bolster", "W".repeat(14)), ("Pip", "M".repeat(14))] {
     for step in ["Kennel", dog] { tab.click(step) }
     tab.type("Name", name)

@@ -2,6 +2,7 @@ import json
 import test_tabs { BoundingBox, BrowserTab, becomes_true, css, open_tab, wait }
 import ../rules/households { home_of }
 import ../rules/looks { longest_name }
+import ../testing/browser_storage { store_kennel, store_save }
 import ../testing/edited_saves { changed, save_with }
 import ../testing/kennels { grown_kennel }
 
@@ -71,7 +72,7 @@ test "a dog isn't placed twice from two tabs" {
 test "a household that's offered a dog from each of two tabs takes only the first" {
   (tab, other) = (open_tab("/"), open_tab("/"))
   roomy = `[{"fixture":"lift","cm":200},{"fixture":"gap","cm":20},{"fixture":"bowl","cm":90}]`
-  tab.store(:unsent, "kennel", save_with("waiting.4.hurdles", roomy))
+  store_save(tab, save_with("waiting.4.hurdles", roomy))
   for step in ["Town", "Duchess", "Visit Mr Adeyemi with Duchess", "Skip"] { tab.click(step) }
   for step in ["Town", "Spindle", "Visit Mr Adeyemi with Spindle", "Skip"] { other.click(step) }
 
@@ -181,7 +182,7 @@ test "a visit is all in view on a small phone, whichever way up it's held" {
   (tab, (width, height)) = (open_tab("/"), each((568, 320), (667, 375), (320, 568)))
   tab.set_frame_rate(4)
   tab.resize(width, height)
-  tab.store(:unsent, "kennel", json.encode(grown_kennel()))
+  store_kennel(tab, grown_kennel())
   for step in ["Town", "Visit Mr Longfellow with Pip"] { tab.click(step) }
   var earlier = List<BoundingBox>()
   for scenes_settled in 0..=3 {
@@ -215,7 +216,7 @@ test "the wordiest visits are all in view in any window, even straight after ano
   (tab, name) = (open_tab("/"), "W".repeat(longest_name))
   save = changed(json.encode(grown_kennel()), "waiting.2", json.encode(home_of(:mayor, 12)))
   tab.set_frame_rate(4)
-  tab.store(:unsent, "kennel", save)
+  store_save(tab, save)
   tab.type("Name", name)
   tab.click("Town")
   if each(true, false) {

@@ -1,8 +1,8 @@
-import json
 import test_tabs { BrowserTab, css, open_tab, wait }
 import ../rules/genes { Gene }
 import ../rules/kennel { Kennel }
 import ../rules/pairing { Picks }
+import ../testing/browser_storage { store_kennel, stored_save }
 import ../testing/kennels { raise, raise_and_place_everyone }
 import ./puppy_forecast { five_months_in, pair_for_six_months, pair_for_twelve_months }
 import ./resident_choice { pass_months_refitting }
@@ -69,10 +69,10 @@ test "an uncomfortable puppy's label asks for a refit in place of the wait" {
 
 test "looking at the waits leaves the save as it was" {
   tab = five_months_in()
-  save = tab.stored(:unsent, "kennel") else panic("five months have been saved")
+  save = stored_save(tab) else panic("five months have been saved")
   tab.reload()
   for step in ["Button", "Town", "Pip", "Kennel"] { tab.click(step) }
-  expect tab.is_visible("7 months to go") and tab.stored(:unsent, "kennel") == save
+  expect tab.is_visible("7 months to go") and stored_save(tab) == save
 }
 
 test "a wait can end while Town is showing it" {
@@ -132,7 +132,7 @@ test "in a crowded yard the labels stay apart, and the dogs stay at one scale on
   set_time_limit(2m)
   tab = open_tab("/")
   tab.resize(each(320, 1280), 800)
-  tab.store(:unsent, "kennel", json.encode(crowded_yard()))
+  store_kennel(tab, crowded_yard())
   tab.type("Name", "W".repeat(14))
   expect labels(tab)[6..] == ["5–12 months to go", "5–12 months to go"]
 
