@@ -3,6 +3,7 @@ import ./testing/browser_storage {
   store_earlier_save, store_save, stored_earlier_save, stored_save,
 }
 import ./testing/edited_saves { save_with }
+import ./testing/steps { give_bolster_to_the_captain, pass_months, skip_to_verdict, start_again }
 
 with test_tabs
 
@@ -17,7 +18,7 @@ test "the kennel opens in March with four grown dogs and two puppies" {
 
 test "every quick press passes a month, and the kennel is there after a reload" {
   tab = open_tab("/")
-  for _ in 0..9 { tab.click("Next month") }
+  pass_months(tab, 9)
   tab.reload()
   expect tab.texts(css(".date")) == ["December, year 1"]
   expect tab.has_text(css(".bulletin"), "Pip’s legs kept growing.")
@@ -25,11 +26,11 @@ test "every quick press passes a month, and the kennel is there after a reload" 
 
 test "starting again asks first, and forgets a half-made pairing" {
   tab = open_tab("/")
-  for _ in 0..12 { tab.click("Next month") }
+  pass_months(tab, 12)
   for step in ["Measure", "Refit to last measurement", "Pairing", "Pip"] { tab.click(step) }
   for step in ["Start a new kennel", "Keep playing"] { tab.click(step) }
   expect tab.texts(css(".date")) == ["March, year 2"] and tab.is_visible("Spindle × Pip")
-  for step in ["Start a new kennel", "Start again"] { tab.click(step) }
+  start_again(tab)
   expect tab.texts(css(".date")) == ["March, year 1"] and not tab.is_visible("Spindle × Pip")
 }
 
@@ -138,9 +139,9 @@ test "a visit that's left open can't place a dog from the next kennel" {
   (tab, other) = (open_tab("/"), open_tab("/"))
   tab.click("Bolster")
   tab.type("Name", "Rex")
-  for step in ["Town", "Visit Captain Okafor with Rex", "Skip"] { tab.click(step) }
+  skip_to_verdict(tab, "Rex", "Captain Okafor")
   expect tab.is_visible("Let Rex stay")
-  for step in ["Start a new kennel", "Start again"] { other.click(step) }
+  start_again(other)
   if tab.is_visible("Let Rex stay") { tab.click("Let Rex stay") }
   expect other.texts(css(".score")) == ["0 of 12 homes"]
 }
@@ -149,7 +150,7 @@ test "genes that were picked in one kennel aren't picked in the next" {
   tab = open_tab("/")
   for _ in 0..2 {
     for step in ["Pairing", "Legs start at 3, from Spindle"] { tab.click(step) }
-    for step in ["Start a new kennel", "Start again"] { tab.click(step) }
+    start_again(tab)
     expect tab.texts(css(".picks-left")) == ["3 picks left"]
   }
 }
@@ -168,7 +169,7 @@ test "after a fresh start, a tab shows just what one that's newly opened does" {
   (tab, other) = (open_tab("/"), open_tab("/"))
   store_save(tab, save_with("dogs.1.name", `"Rex"`))
   for step in unfinished[each(0..unfinished.size)] { tab.click(step) }
-  for step in ["Start a new kennel", "Start again"] { other.click(step) }
+  start_again(other)
   other.reload()
   expect tab.count(role(:dialog)) == 0
   for screen in ["Family record", "Kennel", "Pairing", "Town"] {
@@ -180,17 +181,17 @@ test "after a fresh start, a tab shows just what one that's newly opened does" {
 
 test "a tab that has slept through a fresh start makes no move in the new kennel" {
   (tab, elsewhere) = (open_tab("/"), open_tab("/", browser: "elsewhere"))
-  for step in ["Start a new kennel", "Start again"] { elsewhere.click(step) }
+  start_again(elsewhere)
   fresh = stored_save(elsewhere)
-  steps = each<List<Text>>(
-    ["Next month"],
-    ["Hearty"],
-    ["Measure and refit everyone"],
-    ["Pairing", "Pair them"],
-    ["Town", "Bolster", "Visit Captain Okafor with Bolster", "Skip", "Let Bolster stay"],
-  )
   store_save(tab, fresh, is_heard: false)
-  for step in steps { tab.click(step) }
+  match each("month", "meals", "refit", "pair", "place") {
+    "month" => tab.click("Next month")
+    "meals" => tab.click("Hearty")
+    "refit" => tab.click("Measure and refit everyone")
+    "pair" => for step in ["Pairing", "Pair them"] { tab.click(step) }
+    else => give_bolster_to_the_captain(tab)
+  }
+
   expect stored_save(tab) == fresh
 
   // It has caught up by the next move.
@@ -200,8 +201,7 @@ test "a tab that has slept through a fresh start makes no move in the new kennel
 
 test "a placed dog is still in the record after the browser is killed" {
   tab = open_tab("/")
-  for step in ["Town", "Bolster", "Visit Captain Okafor with Bolster", "Skip"] { tab.click(step) }
-  tab.click("Let Bolster stay")
+  give_bolster_to_the_captain(tab)
 
   // A browser can take a minute to write this area to its disk.
   for key in tab.stored_keys(:local) { tab.store(:local, key, none, is_heard: false) }
@@ -222,7 +222,7 @@ test "a kennel that an earlier version saved is played on, until a fresh start e
   expect tab.has_text(css(".alert"), "an older one") and tab.is_visible("May, year 2")
   tab.reload()
   expect tab.has_text(css(".alert"), "an older one") and tab.is_visible("April, year 2")
-  for step in ["Start a new kennel", "Start again"] { tab.click(step) }
+  start_again(tab)
   tab.reload()
   expect tab.texts(css(".score, .date, .alert")) == ["0 of 12 homes", "March, year 1"]
   expect stored_earlier_save(tab) is none
@@ -241,7 +241,7 @@ test "a stamped kennel can be played on when its save is full, damaged or cleare
   (tab, trouble) = (open_tab("/"), each("full", "damaged", "cleared"))
   tab.click("Next month")
   tab.set_storage_full(trouble == "full")
-  for step in ["Start a new kennel", "Start again"] { tab.click(step) }
+  start_again(tab)
   if trouble == "damaged" { store_save(tab, "damaged") }
   if trouble == "cleared" { store_save(tab, none) }
   tab.click("Next month")

@@ -8,6 +8,7 @@ import ../rules/kennel { Kennel }
 import ../testing/browser_storage { store_save }
 import ../testing/edited_saves { changed, save_with }
 import ../testing/kennels { grown_kennel }
+import ../testing/steps { begin_visit }
 
 with test_tabs
 
@@ -30,7 +31,7 @@ fn at_crux(hurdle: Hurdle) -> BrowserTab {
 // Plays a visit up to the moment that settles this scene, which is counted from 0.
 fn watch(tab: BrowserTab, dog: Str, host: Str, scene: Int) {
   tab.set_frame_rate(5)
-  for step in ["Town", dog, "Visit {host} with {dog}"] { tab.click(step) }
+  begin_visit(tab, dog, host)
   expect becomes_true(30s, () => tab.count(css(".results .reading")) == scene + 1)
 }
 

@@ -2,7 +2,7 @@ import json
 import test_tabs { BrowserTab, css, open_tab }
 import ../testing/browser_storage { store_save, stored_kennel }
 import ../testing/families { random_family }
-import ./resident_choice {
+import ../testing/steps {
   give_bolster_away_unheard, give_bolster_to_the_captain, mean, pass_months_refitting,
 }
 

@@ -1,4 +1,5 @@
 import test_tabs { css, open_tab }
+import ../testing/steps { pass_months }
 
 with test_tabs
 
@@ -15,7 +16,7 @@ test "each month's growth goes by that month's meals" {
 
 test "an outgrown bed isn't mended by refitting it to an old measurement" {
   tab = open_tab("/")
-  for _ in 0..5 { tab.click("Next month") }
+  pass_months(tab, 5)
   expect tab.texts(css(".fit")) == ["35 cm, too short", "53 cm, just right"]
   expect tab.is_visible("Measure Pip, and refit the bed and ramp.")
   tab.click("Refit to last measurement")

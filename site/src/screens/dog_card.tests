@@ -3,12 +3,13 @@ import random
 import test_tabs { BrowserTab, css, open_tab }
 import ../rules/kennel { Kennel }
 import ../testing/browser_storage { store_save, stored_save }
+import ../testing/steps { give_bolster_to_the_captain, pass_months }
 
 with test_tabs
 
 test "the figures stay as they were until the puppy is measured" {
   tab = open_tab("/")
-  for _ in 0..3 { tab.click("Next month") }
+  pass_months(tab, 3)
   expect tab.texts(css(".about")) == ["3 months old · Marigold × Duchess"]
   expect tab.texts(css(".taped")) == ["4 cm", "20 cm", "5 cm", "3 cm"]
   expect tab.is_visible("Measured 3 months ago")
@@ -24,7 +25,7 @@ test "the figures stay as they were until the puppy is measured" {
 
 test "measuring shows which parent's gene a puppy has" {
   tab = open_tab("/")
-  for _ in 0..5 { tab.click("Next month") }
+  pass_months(tab, 5)
   expect tab.attribute(css(".bar-legs"), "aria-label") == "Legs: from 0 until 5 or 12 months"
   expect tab.count(css(".bar-legs .month-growing")) == 5
   expect tab.count(css(".bar-legs .month-maybe")) == 7
@@ -109,8 +110,8 @@ test "the player can type on past a name that's taken, and a placed dog's name s
   tab.press("p")
   expect objection(tab) == ""
   tab.press("a")
-  for step in ["Town", "Bolster", "Visit Captain Okafor with Bolster", "Skip"] { tab.click(step) }
-  for step in ["Let Bolster stay", "Kennel", "Duchess"] { tab.click(step) }
+  give_bolster_to_the_captain(tab)
+  for step in ["Kennel", "Duchess"] { tab.click(step) }
   spell(tab, "Bolster")
   expect objection(tab) == "There’s already a Bolster in the family record."
   expect names_in_yard(tab) == ["Marigold", "Duchess", "Spindle", "Pip", "Pippa"]

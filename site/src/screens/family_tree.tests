@@ -4,9 +4,9 @@ import test_tabs { BoundingBox, BrowserTab, css, open_tab }
 import ../rules/kennel { Kennel }
 import ../rules/pairing { Picks }
 import ../testing/breeder { finished_game }
-import ../testing/browser_storage { store_kennel }
 import ../testing/families { family_of_48, random_family }
 import ../testing/kennels { raise_and_place_everyone }
+import ../testing/steps { pass_months, record_of }
 
 with test_tabs
 
@@ -99,7 +99,7 @@ fn stories(tab: BrowserTab, only_marked: Bool = false) -> List<Text> {
 
 fn record_after_pairing(twin: Str, founder: Str) -> BrowserTab {
   tab = open_tab("/")
-  for _ in 0..12 { tab.click("Next month") }
+  pass_months(tab, 12)
   for step in ["Measure everyone", twin, "Refit to last measurement", "Pairing"] { tab.click(step) }
   for step in [twin, founder] {
     if tab.attribute(step, "aria-pressed") != "true" { tab.click(step) }
@@ -123,14 +123,6 @@ test "Bolster's lines lead to Trestle and Mop, and touch neither Pip nor Button"
   tab = record_after_pairing("Button", "Bolster")
   tab.click("Bolster in the tree")
   expect stories(tab, only_marked: true) == ["Bolster > Mop", "Bolster > Trestle"]
-}
-
-pub fn record_of(kennel: Kennel, window: (Int, Int) = (1280, 800)) -> BrowserTab {
-  tab = open_tab("/")
-  tab.resize(window.0, window.1)
-  store_kennel(tab, kennel)
-  tab.click("Family record")
-  tab
 }
 
 fn cell_of(point: Point) -> (Int, Int) {

@@ -1,4 +1,5 @@
 import test_tabs { css, open_tab }
+import ../testing/steps { pass_months }
 
 with test_tabs
 
@@ -55,7 +56,7 @@ test "twins are born with the picked genes, and then the kennel is full" {
 
 test "a grown puppy has to be measured and comfortable, and can't be paired with its parent" {
   tab = open_tab("/")
-  for _ in 0..12 { tab.click("Next month") }
+  pass_months(tab, 12)
   tab.click("Measure")
   tab.click("Pairing")
   expect tab.texts(css(".tile:disabled small")) == ["needs measuring", "bed or ramp is wrong"]

@@ -1,5 +1,8 @@
 import test_tabs { BrowserTab, css, open_tab }
-import ./resident_choice { mean, pass_months_refitting }
+import ../testing/steps {
+  five_months_in, mean, pair_for_six_months, pair_for_twelve_months, pass_months,
+  pass_months_refitting,
+}
 
 with test_tabs
 
@@ -19,48 +22,23 @@ test "a puppy's forecast follows its meals, and it has chances once it's meant f
 test "a forecast widens until the puppy is measured, warns of discomfort, and comes true" {
   tab = open_tab("/")
   mean(tab, "Pip", "Mr Longfellow")
-  for _ in 0..3 { tab.click("Next month") }
+  pass_months(tab, 3)
   expect bones(tab) == ["31–79", "36–62", "9–41", "15–21"]
   expect tab.texts(css(".chances")) == ["Measure Pip to see the chance of suiting Mr Longfellow."]
   tab.click("Measure")
   expect bones(tab) == ["34–76", "44–60", "13–41", "18"] and chances(tab) == ["0%", "50%", "50%"]
   expect tab.count(css(".terms .bad")) == 0
 
-  for _ in 0..2 { tab.click("Next month") }
+  pass_months(tab, 2)
   expect tab.has_text(css(".terms .bad"), "Pip is uncomfortable")
   tab.click("Measure and refit everyone")
   expect tab.texts(css(".fit")) == ["72 cm, just right", "49 cm, just right"]
   expect bones(tab) == ["75", "42", "12", "17"] and chances(tab) == ["100%", "100%", "100%"]
 
-  for _ in 0..7 { tab.click("Next month") }
+  pass_months(tab, 7)
   tab.click("Measure")
   expect tab.texts(css(".taped")) == ["75 cm", "42 cm", "12 cm", "17 cm"]
   expect tab.count(css(".forecast, .chances")) == 0
-}
-
-// It's then August, year 1.
-pub fn five_months_in() -> BrowserTab {
-  tab = open_tab("/")
-  pass_months_refitting(tab, 5)
-  tab
-}
-
-pub fn pair_for_six_months(tab: BrowserTab) {
-  for step in [
-    "Pairing",
-    "Spindle",
-    "Bolster",
-    "Legs stop at 5, from Bolster",
-    "Muzzle stop at 6, from Bolster",
-    "Back stop at 5, from Marigold",
-    "Pair them",
-  ] {
-    tab.click(step)
-  }
-}
-
-pub fn pair_for_twelve_months(tab: BrowserTab) {
-  for step in ["Pairing", "Legs stop at 12, from Marigold", "Pair them"] { tab.click(step) }
 }
 
 fn due(tab: BrowserTab, dog: Str) -> Text {
@@ -107,7 +85,7 @@ test "one late stop settles the date, and the wait counts from this month and no
     expect due(tab, twin) == "Grown in August, year 2, in 12 months."
   }
 
-  for _ in 0..3 { tab.click("Next month") }
+  pass_months(tab, 3)
   for twin in ["Trestle", "Mop"] {
     expect due(tab, twin) == "Grown in August, year 2, in 9 months."
   }
@@ -125,7 +103,7 @@ test "meals and beds make no difference to the date" {
   tab.type("Bed", "20")
   expect tab.has_text(css(".terms .bad"), "Pip is uncomfortable")
   expect due(tab, "Pip") == "Grown in March, year 2, in 7 months."
-  for _ in 0..6 { tab.click("Next month") }
+  pass_months(tab, 6)
   expect due(tab, "Pip") == "Grown in March, year 2, in 1 month."
   tab.click("Next month")
   expect tab.has_text(css(".bulletin"), "Pip has stopped growing.") and due(tab, "Pip") == ""
@@ -140,7 +118,7 @@ test "How to play explains the wait" {
 test "the date is a range until the chart settles it" {
   tab = open_tab("/")
   expect due(tab, "Pip") == "Grown between August, year 1 and March, year 2, in 5–12 months."
-  for _ in 0..5 { tab.click("Next month") }
+  pass_months(tab, 5)
   expect due(tab, "Pip") == "Grown between October, year 1 and March, year 2, in 2–7 months."
   tab.click("Measure")
   expect due(tab, "Pip") == "Grown in March, year 2, in 7 months."

@@ -1,17 +1,15 @@
 import test_tabs { BoundingBox, BrowserTab, css, open_tab, wait }
 import ../testing/browser_storage { store_kennel }
 import ../testing/families { family_of_48, random_family }
-import ./family_tree { record_of }
+import ../testing/steps { give_bolster_to_the_captain, pass_months, record_of }
 
 with test_tabs
 
 test "a placed dog is still in the family record after a reload" {
   tab = open_tab("/")
-  for step in ["Next month", "Town", "Bolster", "Visit Captain Okafor with Bolster", "Skip"] {
-    tab.click(step)
-  }
-
-  for step in ["Let Bolster stay", "Next month"] { tab.click(step) }
+  tab.click("Next month")
+  give_bolster_to_the_captain(tab)
+  tab.click("Next month")
   tab.reload()
   tab.click("Family record")
   expect tab.count(css(".relative")) == 6 and tab.texts(css(".relative.placed")) == ["Bolster"]
@@ -25,7 +23,7 @@ test "a placed dog is still in the family record after a reload" {
 
 test "the record says which parent gave each gene, once that's known" {
   tab = open_tab("/")
-  for _ in 0..3 { tab.click("Next month") }
+  pass_months(tab, 3)
   for step in ["Measure", "Family record", "Pip in the tree"] { tab.click(step) }
   expect tab.count(css(".descent")) == 4 and tab.count(css(".descent.traced")) == 2
   expect tab.texts(css(".born")) == ["Marigold × Duchess · born March, year 1"]
@@ -39,10 +37,7 @@ test "the record says which parent gave each gene, once that's known" {
 
 test "the register lists every dog, and a sorted row opens the right page" {
   tab = open_tab("/")
-  for step in ["Town", "Bolster", "Visit Captain Okafor with Bolster", "Skip", "Let Bolster stay"] {
-    tab.click(step)
-  }
-
+  give_bolster_to_the_captain(tab)
   for step in ["Next month", "Family record"] { tab.click(step) }
   rows = tab.texts(css("tbody :is(th, td)")).chunks(7).map(cells => cells.join(", "))
   expect rows[1] == "Bolster, Founder, 16, 84, 25, 12, Captain Okafor"

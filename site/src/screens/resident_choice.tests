@@ -1,32 +1,11 @@
-import test_tabs { BrowserTab, css, open_tab }
+import test_tabs { css, open_tab }
 import ../rules/kennel { Kennel }
-import ../testing/browser_storage { store_kennel, stored_kennel }
+import ../testing/browser_storage { stored_kennel }
+import ../testing/steps {
+  give_bolster_away_unheard, give_bolster_to_the_captain, mean, pass_months_refitting,
+}
 
 with test_tabs
-
-pub fn mean(tab: BrowserTab, dog: Str, resident: Str) {
-  for step in ["Kennel", dog] { tab.click(step) }
-  tab.type("Meant for", resident)
-}
-
-pub fn pass_months_refitting(tab: BrowserTab, months: Int) {
-  for _ in 0..months {
-    for step in ["Next month", "Measure and refit everyone"] { tab.click(step) }
-  }
-}
-
-pub fn give_bolster_to_the_captain(tab: BrowserTab) {
-  for step in ["Town", "Bolster", "Visit Captain Okafor with Bolster", "Skip", "Let Bolster stay"] {
-    tab.click(step)
-  }
-}
-
-// Another tab does that, and this one doesn't hear.
-pub fn give_bolster_away_unheard(tab: BrowserTab) {
-  var kennel = Kennel()
-  kennel.place(1, :resident(:bargee))
-  store_kennel(tab, kennel, is_heard: false)
-}
 
 test "who a dog is meant for can be set, changed and cleared, and shows on both their cards" {
   tab = open_tab("/")

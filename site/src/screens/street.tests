@@ -8,6 +8,7 @@ import ../testing/breeder { finished_game }
 import ../testing/browser_storage { store_kennel, store_save }
 import ../testing/edited_saves { changed }
 import ../testing/kennels { grown_kennel }
+import ../testing/steps { give_bolster_to_the_captain, place }
 
 with test_tabs
 
@@ -15,10 +16,7 @@ test "a home lights up when it has its dog, who can be called on but not placed 
   tab = open_tab("/")
   tab.click("Town")
   expect tab.count(css(".lit")) == 0 and tab.count(css(".unmet")) == 9
-  for step in ["Bolster", "Visit Captain Okafor with Bolster", "Skip", "Let Bolster stay"] {
-    tab.click(step)
-  }
-
+  give_bolster_to_the_captain(tab)
   expect tab.texts(css(".lit")) == ["Bolster"] and tab.texts(css(".score")) == ["1 of 12 homes"]
   tab.click("Call on Bolster and Captain Okafor")
   tab.click("Skip")
@@ -28,11 +26,8 @@ test "a home lights up when it has its dog, who can be called on but not placed 
 
 test "a newcomer takes a dog, but isn't one of the twelve" {
   tab = open_tab("/")
-  for step in ["Next month", "Town", "Marigold", "Visit Mrs Tibbs with Marigold", "Skip"] {
-    tab.click(step)
-  }
-
-  tab.click("Let Marigold stay")
+  tab.click("Next month")
+  place(tab, "Marigold", "Mrs Tibbs")
   expect tab.count(css(".tile")) == 5 and tab.texts(css(".score")) == ["0 of 12 homes"]
 }
 

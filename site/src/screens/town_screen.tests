@@ -4,8 +4,7 @@ import ../rules/kennel { Kennel }
 import ../rules/pairing { Picks }
 import ../testing/browser_storage { store_kennel, store_save, stored_kennel }
 import ../testing/kennels { grown_kennel }
-import ./puppy_forecast { five_months_in }
-import ./resident_choice { mean }
+import ../testing/steps { five_months_in, mean, pass_months }
 
 with test_tabs
 
@@ -36,7 +35,7 @@ test "old figures are marked as old, and can be taken again in town" {
 test "a grown dog is shown as it was last measured, until it's measured again" {
   tab = open_tab("/")
   tab.type("Bed", "50")
-  for _ in 0..12 { tab.click("Next month") }
+  pass_months(tab, 12)
   tab.click("Town")
   expect tab.has_text(css(".stale"), "Pip may have grown out of the figures below.")
   expect tab.texts(css(".reading"))[1] == "30 cm passes" and tab.count(css(".terms")) == 0

@@ -5,13 +5,13 @@ import ../rules/looks { longest_name }
 import ../testing/browser_storage { store_kennel, store_save }
 import ../testing/edited_saves { changed, save_with }
 import ../testing/kennels { grown_kennel }
+import ../testing/steps { begin_visit, give_bolster_to_the_captain, pass_months, skip_to_verdict }
 
 with test_tabs
 
 test "a dog that passes everything can stay, and the household stops looking" {
   tab = open_tab("/")
-  for step in ["Town", "Bolster", "Visit Captain Okafor with Bolster"] { tab.click(step) }
-  tab.click("Skip")
+  skip_to_verdict(tab, "Bolster", "Captain Okafor")
   expect tab.texts(css(".results .reading")) == ["84 cm passes", "42 cm passes", "0 cm passes"]
   tab.click("Let Bolster stay")
   expect tab.is_visible("Bolster now lives with Captain Okafor.")
@@ -21,8 +21,7 @@ test "a dog that passes everything can stay, and the household stops looking" {
 
 test "a dog that misses one thing can't stay" {
   tab = open_tab("/")
-  for step in ["Town", "Marigold", "Visit Mr Longfellow with Marigold"] { tab.click(step) }
-  tab.click("Skip")
+  skip_to_verdict(tab, "Marigold", "Mr Longfellow")
   expect tab.texts(css(".results .reading")) == ["78 cm passes", "52 cm passes", "78 cm fails"]
   expect tab.is_visible("Marigold is a very good dog, for some other house.")
   expect tab.count(css(".visit .primary")) == 0
@@ -41,7 +40,7 @@ test "puppies and uncomfortable dogs don't go on visits" {
 test "a visit goes by the actual dog, whatever the old figures say" {
   tab = open_tab("/")
   tab.type("Bed", "50")
-  for _ in 0..12 { tab.click("Next month") }
+  pass_months(tab, 12)
   tab.click("Town")
   expect tab.texts(css(".reading"))[3..6] == ["30 cm passes", "4 cm fails", "30 cm fails"]
   tab.click("Visit Mr Longfellow with Pip")
@@ -58,11 +57,8 @@ test "a visit goes by the actual dog, whatever the old figures say" {
 
 test "a dog isn't placed twice from two tabs" {
   (tab, other) = (open_tab("/"), open_tab("/"))
-  for step in ["Town", "Bolster", "Visit Captain Okafor with Bolster", "Skip"] {
-    tab.click(step)
-    other.click(step)
-  }
-
+  skip_to_verdict(tab, "Bolster", "Captain Okafor")
+  skip_to_verdict(other, "Bolster", "Captain Okafor")
   tab.click("Let Bolster stay")
   other.click("Let Bolster stay")
   expect other.is_visible("That dog isn’t in the kennel.")
@@ -73,8 +69,8 @@ test "a household that's offered a dog from each of two tabs takes only the firs
   (tab, other) = (open_tab("/"), open_tab("/"))
   roomy = `[{"fixture":"lift","cm":200},{"fixture":"gap","cm":20},{"fixture":"bowl","cm":90}]`
   store_save(tab, save_with("waiting.4.hurdles", roomy))
-  for step in ["Town", "Duchess", "Visit Mr Adeyemi with Duchess", "Skip"] { tab.click(step) }
-  for step in ["Town", "Spindle", "Visit Mr Adeyemi with Spindle", "Skip"] { other.click(step) }
+  skip_to_verdict(tab, "Duchess", "Mr Adeyemi")
+  skip_to_verdict(other, "Spindle", "Mr Adeyemi")
 
   tab.click("Let Duchess stay")
   other.click("Let Spindle stay")
@@ -86,7 +82,7 @@ test "a visit plays each hurdle in turn, at its listed size" {
   tab = open_tab("/")
   tab.set_frame_rate(10)
   tab.set_reduced_motion(each(false, true))
-  for step in ["Town", "Marigold", "Visit Mr Longfellow with Marigold"] { tab.click(step) }
+  begin_visit(tab, "Marigold", "Mr Longfellow")
   expect becomes_true(
     9s,
     () => tab.is_visible("Marigold walks in without ducking. 42 cm to spare."),
@@ -112,7 +108,7 @@ test "a visit plays each hurdle in turn, at its listed size" {
 test "a visit that's broken off changes nothing, and the next starts from the beginning" {
   tab = open_tab("/")
   tab.set_frame_rate(10)
-  for step in ["Town", "Bolster", "Visit Captain Okafor with Bolster"] { tab.click(step) }
+  begin_visit(tab, "Bolster", "Captain Okafor")
   wait(6s)
   expect not tab.is_visible("Let Bolster stay")
   tab.press("escape")
@@ -130,7 +126,7 @@ test "a press that's aimed at Skip as the visit ends doesn't give the dog away" 
   tab = open_tab("/")
   tab.set_frame_rate(5)
   tab.resize(600, 800)
-  for step in ["Town", "Bolster", "Visit Captain Okafor with Bolster"] { tab.click(step) }
+  begin_visit(tab, "Bolster", "Captain Okafor")
   expect becomes_true(30s, () => tab.count(css(".results .reading")) == 3)
   tab.point_at("Skip", 20.0, 5.0)
   expect becomes_true(9s, () => tab.is_visible("Let Bolster stay"))
@@ -144,7 +140,7 @@ test "the offer to stay never appears where another button was, and is all on th
   (tab, name) = (open_tab("/"), each("Bo", "Bolster", "W".repeat(longest_name)))
   tab.click("Bolster")
   tab.type("Name", name)
-  for step in ["Town", "Visit Captain Okafor with {name}"] { tab.click(step) }
+  begin_visit(tab, name, "Captain Okafor")
   for width in 320..=800 by 40 {
     tab.resize(width, 800)
     earlier = tab.bounding_boxes(css(".visit button"))
@@ -224,12 +220,9 @@ test "the wordiest visits are all in view in any window, even straight after ano
     tab.click("Visit Mayor Plumtree with {name}")
     expect becomes_true(40s, () => tab.has_text(css(".caption"), "without troubling it"))
   } else {
-    for step in ["Bolster", "Visit Captain Okafor with Bolster", "Skip", "Let Bolster stay"] {
-      tab.click(step)
-    }
-
+    give_bolster_to_the_captain(tab)
     expect tab.is_visible("Bolster now lives with Captain Okafor.")
-    for step in [name, "Visit Mr Longfellow with {name}", "Skip"] { tab.click(step) }
+    skip_to_verdict(tab, name, "Mr Longfellow")
     expect tab.is_visible("Let {name} stay")
   }
 

@@ -4,15 +4,16 @@ import ../rules/kennel { Kennel }
 import ../rules/pairing { Picks }
 import ../testing/browser_storage { store_kennel, stored_save }
 import ../testing/kennels { raise, raise_and_place_everyone }
-import ./puppy_forecast { five_months_in, pair_for_six_months, pair_for_twelve_months }
-import ./resident_choice { pass_months_refitting }
+import ../testing/steps {
+  five_months_in, pair_for_six_months, pair_for_twelve_months, pass_months, pass_months_refitting,
+}
 
 with test_tabs
 
 test "a puppy is drawn stretching to its actual size, measured or not" {
   (tab, torso) = (open_tab("/"), css(".boarder[aria-label=Pip] .torso"))
   expect tab.attribute(torso, "transform") == "matrix(1 0 0 1 0 -4)"
-  for _ in 0..3 { tab.click("Next month") }
+  pass_months(tab, 3)
   expect tab.attribute(torso, "transform") != "matrix(1 0 0 1 0 -22)"
   wait(1s)
   expect tab.attribute(torso, "transform") == "matrix(1 0 0 1 0 -22)"
