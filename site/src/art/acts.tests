@@ -1,18 +1,12 @@
 import ../rules/body { Diet, grown_on }
 import ../rules/genes { Genes }
 import ../rules/hurdles { Fixture }
+import ../testing/drawings { Gap, ear_tip, paws, pose_at_crux }
 import ./skeleton { Skeleton }
-
-pub type Gap = Int where 15 <= it <= 150
-
-pub fn at_crux(hurdle: Hurdle, body: Body) -> Pose {
-  act = attempt(hurdle, body)
-  act.pose_at(act.crux)
-}
 
 // Where the tip of the nose is drawn: how far along it is, and how high.
 fn nose_tip(hurdle: Hurdle, body: Body) -> (F64, F64) {
-  pose = at_crux(hurdle, body)
+  pose = pose_at_crux(hurdle, body)
   (x, y) = Skeleton { shape: shape_of(body), pose }.head()
   (nose, angle) = (F64(8 + body.muzzle), pose.nod.to_radians())
   (pose.x + x + nose * angle.cos(), -y - nose * angle.sin())
@@ -67,31 +61,6 @@ fn sizes_to_try(fixture: Fixture, body: Body, other: Gap) -> List<Hurdle> {
   [exact - 1, exact, exact + 1, other].filter(cm => cm > 0).map(cm => Hurdle { fixture, cm })
 }
 
-// A point of the drawing: how far it is past the hurdle's edge, and how far above the ground.
-data Spot { along: F64, up: F64 }
-
-// Reads a point from an outline, where it follows this command.
-fn spot_after(command: Str, outline: Str, pose: Pose) -> Spot {
-  words = outline.words().list()
-  at = words.find_where(word => word == command) else panic("the outline has that command")
-  numbers = words[at + 1..at + 3].filter_map(word => word.to_float())
-  Spot { along: pose.x + numbers[0], up: -numbers[1] }
-}
-
-// The soles of the nearer hind paw and front paw, at the heel of one and the toe of the other.
-fn paws(body: Body, pose: Pose) -> (Spot, Spot) {
-  legs = Skeleton { shape: shape_of(body), pose }.legs(true)
-  (hind, front) = (spot_after("L", legs[0].sock, pose), spot_after("L", legs[1].sock, pose))
-  (Spot { ..hind, up: hind.up - 2.4 }, Spot { along: front.along + 2.6, up: front.up - 2.4 })
-}
-
-// The last curve but one rounds the ear's bottom corner.
-fn ear_tip(body: Body, pose: Pose) -> Spot {
-  outline = Skeleton { shape: shape_of(body), pose }.ear()
-  curves = outline.split('Q').list()
-  spot_after("Q", "Q {curves[curves.size - 2]}", pose)
-}
-
 fn every_tenth_of_a_second(act: Act) -> List<Pose> {
   List.filled_by((act.seconds() * 10.0).to_int_clamped(1, 999), at => act.pose_at(F64(at) / 10.0))
 }
@@ -104,7 +73,7 @@ test "a dog that fits has a paw on each bank, and any other has its front paws i
   body = grown_on(diet, genes)
   for water in sizes_to_try(:gap, body, cm) {
     (act, far_bank) = (attempt(water, body), F64(water.cm))
-    (hind, front) = paws(body, at_crux(water, body))
+    (hind, front) = paws(body, pose_at_crux(water, body))
     expect hind.along < 0.0 and hind.up.abs() < 0.01
     if water.passes(body) {
       expect front.along > far_bank and front.up.abs() < 0.01
@@ -127,7 +96,7 @@ test "a dog stands under the walker's hand, and its head meets it only if it fit
 ) {
   body = grown_on(diet, genes)
   for hand in sizes_to_try(:hand, body, cm) {
-    pose = at_crux(hand, body)
+    pose = pose_at_crux(hand, body)
     (x, y) = Skeleton { shape: shape_of(body), pose }.head()
     (hind, front) = paws(body, pose)
     expect (pose.x + x).abs() < 1.0 and hind.up.abs() < 0.01 and front.up.abs() < 0.01
@@ -143,7 +112,7 @@ test "ears that fit cross the nettles without touching them, and any others hang
   body = grown_on(diet, genes)
   for nettles in sizes_to_try(:nettles, body, cm) {
     (act, top) = (attempt(nettles, body), F64(nettles.cm) - 0.01)
-    tip = ear_tip(body, at_crux(nettles, body))
+    tip = ear_tip(body, pose_at_crux(nettles, body))
     expect 0.0 < tip.along < patch_width and (tip.up > top) == nettles.passes(body)
     is_spared = every_tenth_of_a_second(act).all(pose => ear_tip(body, pose).up > top)
     expect is_spared == nettles.passes(body)
@@ -160,7 +129,7 @@ test "ears that fit drag through all of the dust, and any others never touch it"
   for dust in sizes_to_try(:dust, body, cm) {
     tips = every_tenth_of_a_second(attempt(dust, body)).map(pose => ear_tip(body, pose))
     expect tips[0].along < 0.0 and tips[tips.size - 1].along > patch_width
-    expect 0.0 < ear_tip(body, at_crux(dust, body)).along < patch_width
+    expect 0.0 < ear_tip(body, pose_at_crux(dust, body)).along < patch_width
     expect tips.all(tip => (tip.up < F64(dust.cm) + 0.01) == dust.passes(body))
   }
 }

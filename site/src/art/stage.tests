@@ -13,7 +13,7 @@ import ../testing/steps { begin_visit }
 with test_tabs
 
 // Plays Duchess's visit to a newcomer, up to the moment that settles this hurdle.
-fn at_crux(hurdle: Hurdle) -> BrowserTab {
+fn watch_duchess_try(hurdle: Hurdle) -> BrowserTab {
   var hurdles: List<Hurdle> = [
     Hurdle { fixture: :lift, cm: 60 },
     Hurdle { fixture: :stairs, cm: 60 },
@@ -63,7 +63,7 @@ fn is_happy(tab: BrowserTab) -> Bool { tab.count(css(".stage .heart")) == 1 }
 
 test "the front paws are drawn on the far bank, or else in the water" {
   (cm, fits) = each((52, true), (53, false))
-  tab = at_crux(Hurdle { fixture: :gap, cm })
+  tab = watch_duchess_try(Hurdle { fixture: :gap, cm })
   (water, legs) = (measure(tab, ".water")[0], measure(tab, ".leg.near"))
   expect is_about(water.left, 0) and is_about(water.right, cm)
   expect legs[0].left < water.left and legs[0].bottom > 0.0
@@ -73,7 +73,7 @@ test "the front paws are drawn on the far bank, or else in the water" {
 
 test "the walker's hand is drawn on the dog's head, or else above it" {
   (cm, fits) = each((60, true), (61, false))
-  tab = at_crux(Hurdle { fixture: :hand, cm })
+  tab = watch_duchess_try(Hurdle { fixture: :hand, cm })
 
   // A tilted skull has a loose box, so this goes by the neck, which ends 8 cm below its crown.
   (hand, neck) = (measure(tab, ".hand")[0], measure(tab, ".neck")[0])
@@ -84,7 +84,7 @@ test "the walker's hand is drawn on the dog's head, or else above it" {
 
 test "the nettles are drawn up to the ear, or else past its tip" {
   (cm, fits) = each((19, true), (20, false))
-  tab = at_crux(Hurdle { fixture: :nettles, cm })
+  tab = watch_duchess_try(Hurdle { fixture: :nettles, cm })
   ear = measure(tab, ".ear")[0]
   under_ear = measure(tab, ".leaf").filter(leaf => leaf.left < ear.right and ear.left < leaf.right)
   expect under_ear.map(leaf => leaf.top).max() is some(top) and is_about(top, cm)
@@ -93,7 +93,7 @@ test "the nettles are drawn up to the ear, or else past its tip" {
 
 test "the dust is drawn swept ahead of the ear, or else left lying below it" {
   (cm, fits) = each((19, true), (18, false))
-  tab = at_crux(Hurdle { fixture: :dust, cm })
+  tab = watch_duchess_try(Hurdle { fixture: :dust, cm })
   (ear, dust) = (measure(tab, ".ear")[0], measure(tab, ".fluff"))
   expect dust.size == 8 and dust.all(fluff => is_about(fluff.top, cm))
   expect dust.any(fluff => fluff.left < ear.right and ear.left < fluff.right)
@@ -126,7 +126,7 @@ test "whatever hangs or stands at a listed height is touched just when there's a
   (fixture, spare) = (each(Fixture.bowl, :bell, :hand), each(-1, 0, 55))
   size = Kennel().dogs[2].body().measure(fixture.measure)
   cm = if fixture.bound is :at_most { size + spare } else { size - spare }
-  tab = at_crux(Hurdle { fixture, cm })
+  tab = watch_duchess_try(Hurdle { fixture, cm })
   is_touched = match fixture {
     :bowl => is_eating(tab)
     :bell => is_at_the_rope(tab)
@@ -139,7 +139,7 @@ test "whatever hangs or stands at a listed height is touched just when there's a
 
 test "a dog that climbs to dinner is drawn standing on the ramp" {
   set_time_limit(2m)
-  tab = at_crux(Hurdle { fixture: :bowl, cm: 75 })
+  tab = watch_duchess_try(Hurdle { fixture: :bowl, cm: 75 })
   (ramp, legs) = (measure(tab, ".ramp")[0], measure(tab, ".leg.near"))
   expect is_about(ramp.bottom, 0) and is_about(ramp.top, 31)
   expect legs.all(leg => is_about(leg.bottom - 2.4, 31) and leg.right < ramp.right)

@@ -1,4 +1,5 @@
-import test_tabs { BoundingBox, BrowserTab, css, open_tab, wait }
+import test_tabs { BrowserTab, css, open_tab, wait }
+import ../testing/boxes { is_inside }
 import ../testing/browser_storage { store_kennel }
 import ../testing/families { family_of_48, random_family }
 import ../testing/steps { give_bolster_to_the_captain, pass_months, record_of }
@@ -63,11 +64,6 @@ fn count_in_sight(tab: BrowserTab, selector: Str) -> Int {
   buttons = tab.bounding_boxes(css(".tree button"))
   tab.bounding_boxes(css(selector))
     .count(box => is_inside(box, frame) and not buttons.any(button => button.overlaps(box)))
-}
-
-fn is_inside(box: BoundingBox, frame: BoundingBox) -> Bool {
-  frame.x <= box.x <= frame.x + frame.width - box.width
-    and frame.y <= box.y <= frame.y + frame.height - box.height
 }
 
 fn expect_a_clear_view(tab: BrowserTab) {

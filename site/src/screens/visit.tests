@@ -2,6 +2,7 @@ import json
 import test_tabs { BoundingBox, BrowserTab, becomes_true, css, open_tab, wait }
 import ../rules/households { home_of }
 import ../rules/looks { longest_name }
+import ../testing/boxes { is_inside }
 import ../testing/browser_storage { store_kennel, store_save }
 import ../testing/edited_saves { changed, save_with }
 import ../testing/kennels { grown_kennel }
@@ -152,22 +153,15 @@ test "the offer to stay never appears where another button was, and is all on th
   }
 }
 
-fn holds(outer: BoundingBox, inner: BoundingBox) -> Bool {
-  outer.x <= inner.x
-    and outer.y <= inner.y
-    and inner.x + inner.width <= outer.x + outer.width
-    and inner.y + inner.height <= outer.y + outer.height
-}
-
 // The picture, the caption and the buttons are whole in the window, and nothing else is over them.
 fn expect_all_in_view(tab: BrowserTab, width: Int, height: Int) {
   window = BoundingBox { x: 0.0, y: 0.0, width: F64(width), height: F64(height) }
   (dialog, picture) = (tab.bounding_box(css(".visit")), tab.bounding_box(css(".stage")))
   parts = [picture] + tab.bounding_boxes(css(".caption, .choices button"))
   others = tab.bounding_boxes(css(".visit h2, .results, .toast"))
-  expect holds(window, dialog) and picture.width >= 200.0 and picture.height >= 100.0
+  expect is_inside(dialog, window) and picture.width >= 200.0 and picture.height >= 100.0
   for i, part in parts {
-    expect holds(dialog, part) and not (parts[..i] + others).any(other => other.overlaps(part))
+    expect is_inside(part, dialog) and not (parts[..i] + others).any(other => other.overlaps(part))
   }
 
   expect not tab.overflows_horizontally(css(".visit, .caption, .choices button"))
