@@ -1,14 +1,14 @@
 // These measure a visit's picture in Chromium, so they compare the dog with the prop that's really
 // drawn. Duchess is 60 cm tall, with a back of 52 cm and ears that end 19 cm from the ground.
 import json
-import test_tabs { BrowserTab, becomes_true, css, open_tab }
+import test_tabs { BrowserTab, css, open_tab }
 import ../rules/households { home_of }
 import ../rules/hurdles { Fixture }
 import ../rules/kennel { Kennel }
 import ../testing/browser_storage { store_save }
-import ../testing/edited_saves { changed, save_with }
+import ../testing/edited_saves { changed }
 import ../testing/kennels { grown_kennel }
-import ../testing/steps { begin_visit }
+import ../testing/steps { begin_visit, visit_with_duchess, wait_for_crux }
 
 with test_tabs
 
@@ -23,16 +23,16 @@ fn watch_duchess_try(hurdle: Hurdle) -> BrowserTab {
   hurdles[scene] = hurdle
 
   tab = open_tab("/")
-  store_save(tab, save_with("waiting.4.hurdles", json.encode(hurdles)))
-  watch(tab, "Duchess", "Mr Adeyemi", scene)
+  tab.set_frame_rate(5)
+  visit_with_duchess(tab, hurdles)
+  wait_for_crux(tab, scene)
   tab
 }
 
-// Plays a visit up to the moment that settles this scene, which is counted from 0.
 fn watch(tab: BrowserTab, dog: Str, host: Str, scene: Int) {
   tab.set_frame_rate(5)
   begin_visit(tab, dog, host)
-  expect becomes_true(30s, () => tab.count(css(".results .reading")) == scene + 1)
+  wait_for_crux(tab, scene)
 }
 
 // A part's edges, in centimetres past the hurdle's edge and above the ground.

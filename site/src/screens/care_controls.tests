@@ -58,3 +58,22 @@ test "measuring and refitting everyone refits only the uncomfortable, and keeps 
     expect tab.texts(css(".fit")) == ["35 cm, just right", "53 cm, just right"]
   }
 }
+
+test "a card says what a wrong bed costs a grown dog or a puppy, and measuring doesn't mend it" {
+  tab = open_tab("/")
+  tab.click("Marigold")
+  expect tab.texts(css(".about, .meal-note"))
+    == ["2 years old · Founder", "Marigold is grown, so meals change nothing now."]
+  tab.type("Bed", "20")
+  expect tab.texts(css(".meal-note"))
+    == ["Marigold is too uncomfortable to go on a visit, or to be paired."]
+  tab.click("Pip")
+  tab.type("Bed", "180")
+  expect tab.texts(css(".meal-note"))
+    == ["Pip is uncomfortable, and only eats a light meal whatever you serve."]
+
+  tab.click("Measure everyone")
+  expect tab.texts(css(".boarder small"))
+    == ["needs a refit", "grown", "grown", "grown", "needs a refit", "5–12 months to go"]
+  expect tab.texts(css(".bulletin strong")) == ["Measure Marigold, and refit the bed and ramp."]
+}

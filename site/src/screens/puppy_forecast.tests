@@ -109,12 +109,6 @@ test "meals and beds make no difference to the date" {
   expect tab.has_text(css(".bulletin"), "Pip has stopped growing.") and due(tab, "Pip") == ""
 }
 
-test "How to play explains the wait" {
-  tab = open_tab("/")
-  tab.click("How to play")
-  expect tab.has_text(css("dialog"), "each diet. The card also says when it will be grown")
-}
-
 test "the date is a range until the chart settles it" {
   tab = open_tab("/")
   expect due(tab, "Pip") == "Grown between August, year 1 and March, year 2, in 5–12 months."

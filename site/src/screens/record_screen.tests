@@ -51,6 +51,26 @@ test "the register lists every dog, and a sorted row opens the right page" {
   expect tab.texts(css(".page h2")) == ["Spindle"]
 }
 
+test "the table's search finds a dog by its own name or a parent's" {
+  tab = open_tab("/")
+  tab.click("Family record")
+  tab.type(css("input[type=search]"), "duchess")
+  wait(1s)
+  expect tab.texts(css("tbody button")) == ["Duchess", "Pip", "Button"]
+}
+
+test "a puppy's growing-up picture gains a figure at a time, up to three" {
+  tab = open_tab("/")
+  tab.click("Family record")
+  expect tab.texts(css(".page :is(h2, text)")) == ["Button", "birth"]
+  expect tab.count(css(".page .figure")) == 1
+  pass_months(tab, 1)
+  expect tab.texts(css(".page text")) == ["birth", "1 month"]
+  pass_months(tab, 2)
+  expect tab.texts(css(".page text")) == ["birth", "1 month", "3 months"]
+  expect tab.count(css(".page .figure")) == 3
+}
+
 // The names are 13 units high, on cards that are 124 wide.
 fn name_size(tab: BrowserTab) -> F64 {
   cards = tab.bounding_boxes(css(".relative > rect")).map(box => box.width * 13.0 / 124.0)

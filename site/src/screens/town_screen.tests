@@ -32,6 +32,14 @@ test "old figures are marked as old, and can be taken again in town" {
   expect tab.count(css(".stale")) == 0 and tab.texts(css(".reading"))[1] == "60–102 cm will fail"
 }
 
+test "a month in, Town has a newcomer, and says that measuring could narrow Pip's forecast" {
+  tab = open_tab("/")
+  for step in ["Next month", "Town"] { tab.click(step) }
+  expect tab.texts(css("[aria-label='Mrs Tibbs'] header small")) == ["1 Crooked Lane · newcomer"]
+  expect tab.texts(css(".stale span"))
+    == ["Measured 1 month ago. Pip may have grown since, so measuring could narrow the forecast."]
+}
+
 test "a grown dog is shown as it was last measured, until it's measured again" {
   tab = open_tab("/")
   tab.type("Bed", "50")

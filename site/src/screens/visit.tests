@@ -1,12 +1,16 @@
 import json
 import test_tabs { BoundingBox, BrowserTab, becomes_true, css, open_tab, wait }
 import ../rules/households { home_of }
+import ../rules/hurdles { Hurdle }
 import ../rules/looks { longest_name }
 import ../testing/boxes { is_inside }
 import ../testing/browser_storage { store_kennel, store_save }
 import ../testing/edited_saves { changed, save_with }
 import ../testing/kennels { grown_kennel }
-import ../testing/steps { begin_visit, give_bolster_to_the_captain, pass_months, skip_to_verdict }
+import ../testing/steps {
+  begin_visit, give_bolster_to_the_captain, pass_months, skip_to_verdict, visit_with_duchess,
+  wait_for_crux,
+}
 
 with test_tabs
 
@@ -106,6 +110,34 @@ test "a visit plays each hurdle in turn, at its listed size" {
   expect becomes_true(9s, () => tab.is_visible("Watch again"))
 }
 
+test "each caption gives the margin, and a bowl's says how the dog gets to it" {
+  set_time_limit(2m)
+  (bowl, words, ramps) = each(
+    (16, "Duchess gets all the way down to dinner. An exact fit.", 0),
+    (44, "Duchess gets all the way down to dinner. 28 cm to spare.", 0),
+    (45, "Duchess finds dinner right under its nose. 29 cm to spare.", 0),
+    (52, "Duchess finds dinner right under its nose. 36 cm to spare.", 0),
+    (53, "Duchess climbs up to dinner. 37 cm to spare.", 1),
+  )
+  tab = open_tab("/")
+  tab.set_frame_rate(5)
+  visit_with_duchess(tab, [
+    Hurdle { fixture: :low_door, cm: 60 },
+    Hurdle { fixture: :gap, cm: 52 },
+    Hurdle { fixture: :bowl, cm: bowl },
+  ])
+  for scene, said in [
+    "Duchess walks in without ducking. An exact fit.",
+    "Duchess is briefly a bridge. An exact fit.",
+    words,
+  ] {
+    wait_for_crux(tab, scene)
+    expect tab.texts(css(".caption")) == [said]
+  }
+
+  expect tab.count(css(".stage .ramp")) == ramps
+}
+
 test "a visit that's broken off changes nothing, and the next starts from the beginning" {
   tab = open_tab("/")
   tab.set_frame_rate(10)
@@ -128,7 +160,7 @@ test "a press that's aimed at Skip as the visit ends doesn't give the dog away" 
   tab.set_frame_rate(5)
   tab.resize(600, 800)
   begin_visit(tab, "Bolster", "Captain Okafor")
-  expect becomes_true(30s, () => tab.count(css(".results .reading")) == 3)
+  wait_for_crux(tab, 2)
   tab.point_at("Skip", 20.0, 5.0)
   expect becomes_true(9s, () => tab.is_visible("Let Bolster stay"))
   tab.pointer_down()

@@ -1,7 +1,10 @@
 // What a player does on the page, for the tests of any screen.
-import test_tabs { BrowserTab, open_tab }
+import json
+import test_tabs { BrowserTab, becomes_true, css, open_tab }
+import ../rules/hurdles { Hurdle }
 import ../rules/kennel { Kennel }
-import ./browser_storage { store_kennel }
+import ./browser_storage { store_kennel, store_save }
+import ./edited_saves { save_with }
 import ./kennels { bolster }
 
 pub fn pass_months(tab: BrowserTab, months: Int) {
@@ -48,6 +51,17 @@ pub fn pair_for_twelve_months(tab: BrowserTab) {
 
 pub fn begin_visit(tab: BrowserTab, dog: Str, host: Str) {
   for step in ["Town", dog, "Visit {host} with {dog}"] { tab.click(step) }
+}
+
+// Begins Duchess's visit to a newcomer, who lists this doorway, step and reach.
+pub fn visit_with_duchess(tab: BrowserTab, hurdles: [Hurdle]) {
+  store_save(tab, save_with("waiting.4.hurdles", json.encode(hurdles)))
+  begin_visit(tab, "Duchess", "Mr Adeyemi")
+}
+
+// Plays a visit up to the moment that settles this scene, which is counted from 0.
+pub fn wait_for_crux(tab: BrowserTab, scene: Int) {
+  expect becomes_true(30s, () => tab.count(css(".results .reading")) == scene + 1)
 }
 
 pub fn skip_to_verdict(tab: BrowserTab, dog: Str, host: Str) {
