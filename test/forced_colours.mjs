@@ -2,12 +2,7 @@
 // In a high-contrast theme, the growth charts and the chosen dogs' names can still be read. A page
 // test can't force colours, so this reads the pixels of the built site in Chromium.
 import assert from "node:assert/strict";
-import { spawn } from "node:child_process";
-import { once } from "node:events";
-import { existsSync, mkdtempSync, readFileSync, rmSync } from "node:fs";
-import { createServer } from "node:http";
-import { tmpdir } from "node:os";
-import { extname, join } from "node:path";
+import { withBrowser } from "./browser.mjs";
 
 // This runs in the page. It says how each match looks in the screenshot, whatever its styles are.
 // Those that are scrolled out of a row are left out.
@@ -63,18 +58,18 @@ async function clickOn(label) {
   for (const _ of [1, 2]) await new Promise(requestAnimationFrame);
 }
 
-function forceColours(theme) {
+function forceColours(tab, theme) {
   const features = Object.entries({
     "forced-colors": "active",
     "prefers-color-scheme": theme,
     "prefers-reduced-motion": "reduce",
   }).map(([name, value]) => ({ name, value }));
-  return send("Emulation.setEmulatedMedia", { features });
+  return tab.send("Emulation.setEmulatedMedia", { features });
 }
 
-async function checkNewKennel() {
-  await resize(1280);
-  let read = await look("Kennel", "Pip");
+async function checkNewKennel(tab) {
+  await resize(tab, 1280);
+  let read = await look(tab, "Kennel", "Pip");
   const back = await read(".bar-back span");
   assert.equal(sketch(back), "..?##??.....");
   assert.deepEqual(back.map((month) => month.isRinged), [true, ...Array(11).fill(false)]);
@@ -82,7 +77,7 @@ async function checkNewKennel() {
   assert.equal(sketch(legend), "#?.");
   assert.deepEqual(legend.map((mark) => mark.isRinged), [false, false, true]);
 
-  read = await look("Pairing");
+  read = await look(tab, "Pairing");
   const legs = await read(".bar-legs span");
   assert.deepEqual(sketch(legs).match(/.{12}/g), [
     "...####.....", // Spindle
@@ -96,9 +91,9 @@ async function checkNewKennel() {
 }
 
 // Every square on every screen looks like what it stands for, and whatever is chosen can be read.
-async function checkEveryScreen() {
+async function checkEveryScreen(tab) {
   for (const screen of ["Kennel", "Pairing", "Town", "Family record"]) {
-    const read = await look(screen);
+    const read = await look(tab, screen);
     const months = await read("[class*=month-]");
     assert.equal(months.length > 0, screen !== "Town");
     for (const { classes, outlook, isRinged } of months) {
@@ -114,91 +109,33 @@ async function checkEveryScreen() {
 
 const signs = { growing: "#", maybe: "?", resting: ".", blank: " " };
 const sketch = (months) => months.map((month) => signs[month.outlook]).join("");
-const resize = (width) =>
-  send("Emulation.setDeviceMetricsOverride", { width, height: 2000, deviceScaleFactor: 2, mobile: true });
+
+function resize(tab, width) {
+  const metrics = { width, height: 2000, deviceScaleFactor: 2, mobile: true };
+  return tab.send("Emulation.setDeviceMetricsOverride", metrics);
+}
 
 // Presses these controls, takes a screenshot, and returns a way to read it.
-async function look(...labels) {
-  for (const label of labels) await inPage(clickOn, label);
-  const { data } = await send("Page.captureScreenshot");
-  return (selector) => inPage(readPixels, data, selector);
+async function look(tab, ...labels) {
+  for (const label of labels) await tab.inPage(clickOn, label);
+  const { data } = await tab.send("Page.captureScreenshot");
+  return (selector) => tab.inPage(readPixels, data, selector);
 }
 
-async function inPage(work, ...values) {
-  const expression = `(${work})(...${JSON.stringify(values)})`;
-  const reply = await send("Runtime.evaluate", { expression, awaitPromise: true, returnByValue: true });
-  assert.equal(reply.exceptionDetails, undefined);
-  return reply.result.value;
-}
-
-const types = { ".html": "text/html", ".js": "text/javascript", ".css": "text/css" };
-const server = createServer((request, response) => {
-  const file = join(process.env.SITE, request.url === "/" ? "index.html" : request.url);
-  if (!existsSync(file)) return response.writeHead(404).end();
-  response.setHeader("content-type", types[extname(file)] ?? "text/plain");
-  response.end(readFileSync(file));
-});
-await once(server.listen(0, "127.0.0.1"), "listening");
-
-const profile = mkdtempSync(join(tmpdir(), "kennel-"));
-const browser = spawn(
-  process.env.CHROME ?? process.env.CHROME_PATH ?? "chromium",
-  ["--headless", "--no-sandbox", "--remote-debugging-pipe", `--user-data-dir=${profile}`],
-  { stdio: ["ignore", "ignore", "pipe", "pipe", "pipe"] },
-);
-
-// Chromium's helpers share its standard error, so this waits until none can write to the profile.
-browser.stderr.resume();
-const closed = once(browser, "close");
-
-// The DevTools protocol ends each message with a zero byte.
-let [unread, lastId, sessionId] = ["", 0, undefined];
-browser.stdio[4].setEncoding("utf8").on("data", (text) => {
-  const messages = (unread + text).split("\0");
-  unread = messages.pop();
-  for (const message of messages.map((json) => JSON.parse(json))) {
-    browser.emit(message.method ?? `reply ${message.id}`, message);
-  }
-});
-const hear = async (name) => (await once(browser, name, { signal: AbortSignal.timeout(50_000) }))[0];
-
-async function send(method, params = {}) {
-  browser.stdio[3].write(`${JSON.stringify({ id: ++lastId, method, params, sessionId })}\0`);
-  const { result, error } = await hear(`reply ${lastId}`);
-  assert.equal(error, undefined);
-  return result;
-}
-
-// Each tab has storage of its own, and so a new kennel.
-async function openTab() {
-  sessionId = undefined;
-  const { browserContextId } = await send("Target.createBrowserContext");
-  const { targetId } = await send("Target.createTarget", { url: "about:blank", browserContextId });
-  ({ sessionId } = await send("Target.attachToTarget", { targetId, flatten: true }));
-  await send("Page.enable");
-  const url = `http://127.0.0.1:${server.address().port}/`;
-  await Promise.all([hear("Page.loadEventFired"), send("Page.navigate", { url })]);
-}
-
-try {
+await withBrowser(async (openTab) => {
   for (const theme of ["light", "dark"]) {
-    await openTab();
-    await forceColours(theme);
-    await checkNewKennel();
-    await checkEveryScreen();
+    const tab = await openTab();
+    await forceColours(tab, theme);
+    await checkNewKennel(tab);
+    await checkEveryScreen(tab);
 
     // This month's mark moves onto other squares, and the grown puppies' bars are left open.
     for (const [months, width] of [[4, 320], [8, 1280]]) {
-      await resize(width);
-      await look(...Array(months).fill("Next month"));
-      await checkEveryScreen();
+      await resize(tab, width);
+      await look(tab, ...Array(months).fill("Next month"));
+      await checkEveryScreen(tab);
     }
 
     console.log(`The ${theme} theme can be read.`);
   }
-} finally {
-  browser.kill();
-  await closed;
-  server.close();
-  rmSync(profile, { recursive: true, force: true, maxRetries: 10 });
-}
+});

@@ -1,13 +1,8 @@
 #!/usr/bin/env node
 // With 50 dogs, suggesting takes under a second. A page test's clock is simulated, so this times
 // the built site in Chromium. An argument gives another number of dogs.
-import { spawn } from "node:child_process";
-import { once } from "node:events";
-import { existsSync, mkdtempSync, readFileSync, rmSync } from "node:fs";
-import { createServer } from "node:http";
-import { tmpdir } from "node:os";
-import { extname, join } from "node:path";
-import { json } from "node:stream/consumers";
+import assert from "node:assert/strict";
+import { withBrowser } from "./browser.mjs";
 
 const dogCount = Number(process.argv[2] ?? 50);
 const newborn = { legs: 4, back: 20, ears: 5, muzzle: 3 };
@@ -45,55 +40,32 @@ const kennel = {
   newcomers_so_far: dogCount,
 };
 
-// This runs in the page.
-async function timeSuggesting(save) {
+// This runs in the page, before the game starts. It writes where the first version saved, since
+// that's plain localStorage, and how today's :unsent area is laid out is Stet's own business. The
+// game reads that older save whenever it has no newer one.
+function storeEarlierSave(save) {
+  localStorage.setItem("kennel", JSON.stringify(save));
+}
+
+// This runs in the page too.
+async function timeSuggesting() {
   const find = async (selector) => {
     while (!document.querySelector(selector)) await new Promise((wake) => setTimeout(wake));
     return document.querySelectorAll(selector);
   };
-  localStorage.setItem("kennel", JSON.stringify(save));
   (await find("[role=tab]"))[1].click();
   const [choice] = await find("#breed-for");
   const start = performance.now();
   choice.value = "mayor";
   choice.dispatchEvent(new Event("change", { bubbles: true }));
   const pairs = [...(await find(".suggestions button"))].map((button) => button.textContent);
-  const ms = Math.round(performance.now() - start);
-  await fetch("/", { method: "POST", body: JSON.stringify({ ms, pairs }) });
+  return { ms: Math.round(performance.now() - start), pairs };
 }
 
-const types = { ".html": "text/html", ".js": "text/javascript", ".css": "text/css" };
-const server = createServer(async (request, response) => {
-  if (request.method === "POST") return server.emit("timed", await json(request));
-  const path = request.url === "/" ? "/index.html" : request.url;
-  const file = join(process.env.SITE, path);
-  response.setHeader("content-type", types[extname(path)] ?? "text/plain");
-  if (path === "/timer.js") return response.end(`(${timeSuggesting})(${JSON.stringify(kennel)})`);
-  if (!existsSync(file)) return response.writeHead(404).end();
-  const text = readFileSync(file, "utf8");
-  if (path !== "/index.html") return response.end(text);
-  response.end(text.replace("<head>", `<head><script src="/timer.js"></script>`));
-});
-await once(server.listen(0, "127.0.0.1"), "listening");
-
-const profile = mkdtempSync(join(tmpdir(), "kennel-"));
-const address = `http://127.0.0.1:${server.address().port}/`;
-const browser = spawn(
-  process.env.CHROME ?? process.env.CHROME_PATH ?? "chromium",
-  ["--headless", "--no-sandbox", "--remote-debugging-pipe", `--user-data-dir=${profile}`, address],
-  { stdio: ["ignore", "ignore", "pipe", "pipe", "pipe"] },
-);
-
-// Chromium's helpers share its standard error, so this waits until none can write to the profile.
-browser.stderr.resume();
-const closed = once(browser, "close");
-try {
-  const [{ ms, pairs }] = await once(server, "timed", { signal: AbortSignal.timeout(50_000) });
+await withBrowser(async (openTab) => {
+  const tab = await openTab({ beforeLoad: [storeEarlierSave, kennel] });
+  const { ms, pairs } = await tab.inPage(timeSuggesting);
   console.log(`${dogCount} dogs took ${ms} ms: ${pairs.join(", ")}`);
-  if (ms >= 1000 || pairs.length !== 3) process.exitCode = 1;
-} finally {
-  browser.kill();
-  await closed;
-  server.close();
-  rmSync(profile, { recursive: true, force: true, maxRetries: 10 });
-}
+  assert.ok(ms < 1000);
+  assert.equal(pairs.length, 3);
+});
