@@ -7,13 +7,15 @@ import ./dog { Chore, Dog, DogId, Parents, is_a_month_older, is_kept_up, is_move
 import ./founders { first_dogs, founder_count, founders_born }
 import ./genes { inherit }
 import ./households { Household, Who, home_of, newcomer_for }
-import ./looks { fresh_name, looks_from }
+import ./looks { looks_from }
 import ./odds { Plan, odds }
 import ./pairing {
   Picks, are_close_kin, are_too_close, is_ready_to_pair, litter_size, most_picks, toss,
   why_not_a_parent,
 }
 import ./residents { Resident }
+
+part kennel/names
 
 pub const bed_count = 8
 const most_residents_waiting = 4
@@ -201,29 +203,6 @@ pub fn Kennel.descent(self, id: DogId) -> Text {
   "{@dogs[parents.first].name} × {@dogs[parents.second].name}"
 }
 
-// Another dog that has this name, whatever its capitals and the spaces at its ends.
-pub fn Kennel.namesake(self, id: DogId, name: Str) -> DogId? {
-  claim match result {
-    some(other) =>
-      other < @dogs.size and other != id and name_key(@dogs[other].name) == name_key(name)
-    none => every other, dog in @dogs { other == id or name_key(dog.name) != name_key(name) }
-  }
-
-  wanted = name_key(name)
-  for other, dog in @dogs {
-    if other != id and name_key(dog.name) == wanted { return other }
-  }
-
-  none
-}
-
-// The dog on whose account this name is refused. A dog's own never is, even if it shares it.
-pub fn Kennel.rival_for(self, id: DogId, name: Str) -> DogId? {
-  claim @dogs[id].is_placed() or (result is none) == @may_be_called(id, name)
-
-  if name_key(name) == name_key(@dogs[id].name) { none } else { @namesake(id, name) }
-}
-
 // `stamp` is that of the kennel that the player was looking at.
 pub fn Kennel.play(edit self, move: Move, stamp: Int?) {
   // A move that was meant for one kennel is never made in another.
@@ -268,27 +247,6 @@ pub fn Kennel.measure_and_refit(edit self) {
     dog.tend(:measure)
     if not dog.is_comfortable() { dog.tend(:refit) }
   }
-}
-
-// The dog is in the kennel, and the name is its own or nobody's.
-spec fn Kennel.may_be_called(self, id: DogId, name: Str) -> Bool {
-  id < @dogs.size
-    and not @dogs[id].is_placed()
-    and (name_key(name) == name_key(@dogs[id].name)
-      or every dog in @dogs { name_key(dog.name) != name_key(name) })
-}
-
-// If what's typed is blank or taken, the dog goes back to the name that it had before the edit.
-pub fn Kennel.edit_name(edit self, id: DogId, typed: Str, old_name: Str) {
-  spec wanted = unicode.trim(typed)
-  spec is_granted = not wanted.is_empty() and old @may_be_called(id, wanted)
-  claim if is_granted { succeeds and @dogs[id].name == wanted }
-  claim if fails { identical(self, old self) } else { is_granted or @dogs[id].name == old_name }
-
-  if id >= @dogs.size { fail Refusal.not_here }
-  name = unicode.trim(typed)
-  is_usable = not name.is_empty() and @rival_for(id, name) is none
-  @tend(id, :rename(if is_usable { name } else { old_name }))
 }
 
 spec fn needs_a_home(dog: Dog) -> Bool { dog.is_grown() and dog.home is none }

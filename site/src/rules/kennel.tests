@@ -96,15 +96,6 @@ test "a newcomer leaves when the only dog that suits them has gone elsewhere" {
   expect not kennel.has_met(:newcomer(99))
 }
 
-test "a name is taken whatever its capitals or the spaces at its ends, in any alphabet" {
-  (given, typed) =
-    each(("Rex", " rEX\t"), ("Rex", "Rex\u{a0}"), ("Éclair", "e\u{301}CLAIR"), ("Шарик", "шарик"))
-  var kennel = Kennel()
-  kennel.tend(marigold, :rename(given))
-  expect kennel.tend(spindle, :rename(typed)) fails Refusal.name_taken
-  expect kennel.tend(marigold, :rename(typed)) succeeds
-}
-
 test "of two households that suit a dog, the advice names the earlier arrival" {
   var kennel = after_months(2), rng = random.new(0)
   kennel.place(bolster, :resident(:bargee))

@@ -4,9 +4,9 @@ import ../art/bedroom { Bedroom }
 import ../game
 import ../rules/calendar { age_text }
 import ../rules/dog { Dog, DogId }
-import ../rules/looks { longest_name }
 import ./care_controls { CareControls }
 import ./growth_chart { GrowthChart, Legend }
+import ./name_field { NameField }
 import ./puppy_forecast { Chances, PuppyForecast }
 import ./resident_choice { ResidentChoice }
 
@@ -47,61 +47,6 @@ pub view DogCard(id: DogId) {
       if not @dog.is_grown() { <PuppyForecast id={id}/> }
     </div>
   </section>
-}
-
-data Draft { typed: Text, old_name: Text, is_held: Bool }
-
-// Each keystroke is saved, so nothing is lost if another dog is chosen. While the field is blank or
-// has another dog's name, the dog has the name that it had before the edit.
-view NameField(id: DogId) {
-  var draft: Draft? = none
-
-  live shown = @draft?.typed else game.dogs[id].name
-  live rival = game.kennel.rival_for(id, @shown)
-
-  fn rename(typed: Str) {
-    old_name = @draft?.old_name else game.dogs[id].name
-
-    // A dog from an older save may share its name, and couldn't go back to that once it had
-    // another. So its edit is only saved at the end.
-    is_held = game.kennel.namesake(id, game.dogs[id].name) is not none
-    @draft = Draft { typed, old_name, is_held }
-    if not is_held { game.edit_name(id, typed, old_name) }
-  }
-
-  fn finish() {
-    if @draft.take() is some(last) and last.is_held {
-      game.edit_name(id, last.typed, last.old_name)
-    }
-  }
-
-  task finish_on_leaving {
-    run while @draft is not none
-
-    await Window.wait_for(["pagehide"])
-    finish()
-  }
-
-  <div class="naming">
-    <label class="name-field">
-      <Icon name={icons.pencil}/>
-      <input
-        aria-label="Name"
-        aria-describedby="name-taken"
-        aria-invalid={@rival is not none}
-        maxlength={longest_name}
-        value={@shown}
-        on.input={rename(value)}
-        on.change={if @draft?.is_held == true { finish() }}
-        on.blur={finish()}
-      />
-    </label>
-    <div id="name-taken" class="name-taken" aria-live="polite">
-      if @rival is some(rival) {
-        <p class="bad">"There’s already a {game.dogs[rival].name} in the family record."</p>
-      }
-    </div>
-  </div>
 }
 
 pub fn tape_note(dog: Dog) -> Text {

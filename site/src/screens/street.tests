@@ -2,8 +2,7 @@ import json
 import random
 import test_tabs { BrowserTab, css, open_tab }
 import ../rules/households { home_of }
-import ../rules/kennel { Kennel }
-import ../rules/looks { longest_name }
+import ../rules/kennel { Kennel, longest_name }
 import ../testing/breeder { finished_game }
 import ../testing/browser_storage { store_kennel, store_save }
 import ../testing/edited_saves { changed }

@@ -2,7 +2,7 @@ import json
 import test_tabs { BoundingBox, BrowserTab, becomes_true, css, open_tab, wait }
 import ../rules/households { home_of }
 import ../rules/hurdles { Hurdle }
-import ../rules/looks { longest_name }
+import ../rules/kennel { longest_name }
 import ../testing/boxes { is_inside }
 import ../testing/browser_storage { store_kennel, store_save }
 import ../testing/edited_saves { changed, save_with }
