@@ -101,6 +101,18 @@ pub fn Dog.is_meant_for(self, who: Who) -> Bool {
   @meant_for is some(resident) and who == :resident(resident)
 }
 
+// It's the same dog, with its past as it was and no bone shorter. If it had a home, it's unchanged.
+pub spec fn carries_on(was: Dog, now: Dog) -> Bool {
+  now.genes == was.genes
+    and now.parents == was.parents
+    and now.looks == was.looks
+    and now.born == was.born
+    and now.history.size >= was.history.size
+    and (every age in 0..was.history.size { now.history[age] == was.history[age] })
+    and now.body().is_no_smaller_than(was.body())
+    and (was.home is none or now == was)
+}
+
 // A puppy gains exactly one month, at its own age and on the meal that it really eats. Nothing else
 // about it changes, and a grown dog doesn't change at all.
 pub spec fn is_a_month_older(was: Dog, now: Dog) -> Bool {
