@@ -145,8 +145,3 @@ pub fn Kennel.is_waiting(self, resident: Resident) -> Bool {
 pub fn Kennel.waiting_home(self, resident: Resident) -> Household? {
   @waiting.first_where(household => household.who == :resident(resident))
 }
-
-pub fn Kennel.descent(self, id: DogId) -> Text {
-  parents = @dogs[id].parents else return "Founder"
-  "{@dogs[parents.first].name} × {@dogs[parents.second].name}"
-}

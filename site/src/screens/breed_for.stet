@@ -6,7 +6,7 @@ import ../rules/genes { Genes }
 import ../rules/households { Household }
 import ../rules/odds { chance_of_passing, odds }
 import ../rules/suggestions { Promise, suggestions }
-import ./household_card { ListedItem }
+import ./hurdle_lines { ListedItem }
 import ./resident_choice { ResidentChoice }
 
 pub view BreedFor(parents: [DogId], on.choose: List<DogId>) {

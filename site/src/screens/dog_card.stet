@@ -3,8 +3,9 @@ import icons { Icon }
 import ../art/bedroom { Bedroom }
 import ../game
 import ../rules/calendar { age_text }
-import ../rules/dog { Dog, DogId }
+import ../rules/dog { DogId }
 import ./care_controls { CareControls }
+import ./dog_words { descent, tape_note }
 import ./growth_chart { GrowthChart, Legend }
 import ./name_field { NameField }
 import ./puppy_forecast { Chances, PuppyForecast }
@@ -16,7 +17,7 @@ pub view DogCard(id: DogId) {
   <section class="dog-card sheet" aria-label="About {@dog.name}">
     <div>
       <NameField id={id} key={id}/>
-      <p class="about">"{age_text(game.kennel.month - @dog.born)} · {game.kennel.descent(id)}"</p>
+      <p class="about">"{age_text(game.kennel.month - @dog.born)} · {descent(@dog)}"</p>
       <Bedroom dog={@dog} shape={game.drawn_shape(id)}/>
       <ResidentChoice
         label="Meant for"
@@ -47,10 +48,4 @@ pub view DogCard(id: DogId) {
       if not @dog.is_grown() { <PuppyForecast id={id}/> }
     </div>
   </section>
-}
-
-pub fn tape_note(dog: Dog) -> Text {
-  if dog.is_measured() { return "Up to date" }
-  months = game.kennel.month - dog.born - dog.measured_at
-  "Measured {months.with_noun("month", "months")} ago"
 }

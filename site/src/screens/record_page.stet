@@ -7,6 +7,7 @@ import ../rules/calendar { date_of }
 import ../rules/dog { Dog, DogId }
 import ../rules/genes { Part }
 import ../rules/notebook { provenance }
+import ./dog_words { descent }
 import ./growth_chart { GrowthChart }
 import ./visit
 
@@ -17,7 +18,7 @@ pub view RecordPage(id: DogId) {
     <div>
       <h2>{@dog.name}</h2>
       <small class="born">
-        {game.kennel.descent(id)} if @dog.parents is not none { " · born {date_of(@dog.born)}" }
+        {descent(@dog)} if @dog.parents is not none { " · born {date_of(@dog.born)}" }
       </small>
     </div>
     <GrowingUp dog={@dog}/>

@@ -3,6 +3,7 @@ import fields
 import extra/data_table { DataTable, column }
 import ../game
 import ../rules/dog { DogId }
+import ./dog_words { descent }
 
 pub data Entry {
   id: DogId,
@@ -23,7 +24,7 @@ fn entry_for(id: DogId) -> Entry {
   Entry {
     id,
     name: dog.name,
-    parents: game.kennel.descent(id),
+    parents: descent(dog),
     legs: body.legs,
     back: body.back,
     ears: body.ears,

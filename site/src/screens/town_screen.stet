@@ -6,12 +6,11 @@ import ../art/figure { Portrait }
 import ../game
 import ../navigation
 import ../rules/dog { DogId }
-import ./dog_card { tape_note }
+import ./dog_words { condition, tape_note }
 import ./finale { Finale }
 import ./household_card { HouseholdCard }
 import ./puppy_forecast { ForecastTerms }
 import ./street { Street }
-import ./yard { condition }
 
 // This is in pixels, as .strip has it in style.css.
 const row_padding = 4.0

@@ -8,7 +8,7 @@ import ../game
 import ../rules/dog { Dog, DogId }
 import ../rules/households { Household }
 import ./captions { caption, verdict }
-import ./household_card { HurdleLine }
+import ./hurdle_lines { HurdleLine }
 
 data Trial { id: DogId, dog: Dog, household: Household }
 

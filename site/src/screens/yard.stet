@@ -4,8 +4,7 @@ import ../art/figure { Figure }
 import ../art/seasons { Backdrop }
 import ../game
 import ../rules/dog { DogId }
-import ../rules/forecast { months_to_go }
-import ../rules/notebook { notes_on }
+import ./dog_words { condition }
 
 // These are in centimetres. The yard is drawn smaller once the dogs need more than its least width.
 const least_width = 640.0
@@ -41,15 +40,4 @@ pub view Yard(selected: DogId?, on.select: DogId) {
       }
     </div>
   </div>
-}
-
-pub fn condition(id: DogId) -> Text {
-  dog = game.dogs[id]
-  if not dog.is_comfortable() {
-    "needs a refit"
-  } else if dog.is_grown() {
-    "grown"
-  } else {
-    "{months_to_go(notes_on(game.dogs, id)).in_months()} to go"
-  }
 }
