@@ -38,13 +38,11 @@ h3 { font-size: 1.2rem }
 .lead { font: 1.08rem/1.3 var(--font-heading) }
 .blank { padding: 3rem 1rem; font: italic 1.15rem var(--font-heading); text-align: center }
 
-/* A strip is a row of dogs to choose from. */
-.strip { display: flex; gap: 0.6rem; margin: 0.4rem -4px 0.6rem; padding: 4px; overflow-x: auto }
+/* A tile is a dog or a pair to choose. */
 .tile { display: grid; flex: 0 0 8.6rem; grid-template-columns: minmax(0, 1fr); justify-items: center; align-content: start; gap: 0.15rem; padding: 0.5rem 0.6rem 0.35rem; border: 1px solid var(--rule); border-radius: 12px; background: var(--sheet); text-align: center }
 .tile:enabled:hover { border-color: var(--ink) }
 .tile[aria-pressed=true] { border-color: var(--ink); background: #fdeec6; box-shadow: 0 0 0 1px var(--ink) }
 .tile b { font: 700 1rem var(--font-heading); overflow-wrap: anywhere }
-.tile .picture { width: 100%; height: 3.6rem }
 
 /* In a high-contrast theme, a chosen tile has the same colours as the rest, and a thick edge. */
 @media (forced-colors: active) {

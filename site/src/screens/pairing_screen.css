@@ -9,8 +9,7 @@ footer { display: flex; flex-wrap: wrap; align-items: center; gap: 0.5rem 1rem; 
   .match { grid-template-columns: minmax(0, 1fr) }
 }
 
-/* In a high-contrast theme, the bars need room for their edges and stripes, and mustn't fade. */
+/* In a high-contrast theme, the bars need room for their edges and stripes. */
 @media (forced-colors: active) {
   .bars { --bar-height: 9px }
-  .tile:disabled { opacity: 1 }
 }

@@ -1,6 +1,5 @@
 // Choosing two parents and some of their genes, and seeing what might come of it.
 import icons { Icon }
-import ../art/figure { Portrait }
 import ../game
 import ../navigation
 import ../rules/dog { DogId }
@@ -9,6 +8,7 @@ import ../rules/notebook { timing }
 import ../rules/odds { Plan }
 import ../rules/pairing { Picks, are_close_kin, most_picks, why_not_a_parent }
 import ./breed_for { BreedFor, WishList }
+import ./dog_row { DogRow, DogTile }
 import ./gene_board { GeneBoard }
 import ./growth_chart { GrowthBar }
 import ./prospects { Prospects }
@@ -51,9 +51,9 @@ pub view PairingScreen() {
   <p class="lead">
     "Choose two grown dogs. Those that have a home are happy to come back for the afternoon."
   </p>
-  <div class="strip" role="group" aria-label="Possible parents">
+  <DogRow aria-label="Possible parents">
     for id in reverse 0..game.dogs.size if game.dogs[id].is_grown() { <Candidate id={id}/> }
-  </div>
+  </DogRow>
   if @parents is [first, second] {
     <Match first={first} second={second}/>
   } else {
@@ -70,15 +70,12 @@ view Candidate(id: DogId) {
   live dog = game.dogs[id]
   live problem = why_not_a_parent(@dog)
 
-  <button
-    class="plain tile"
-    aria-label={@dog.name}
-    aria-pressed={@parents.has(id)}
+  <DogTile
+    dog={@dog}
+    is_chosen={@parents.has(id)}
     disabled={@problem is not none and not @parents.has(id)}
     on.click={toggle(id)}
   >
-    <span class="picture"><Portrait body={@dog.body()} looks={@dog.looks}/></span>
-    <b>{@dog.name}</b>
     <span class="bars">
       for part in Part.all {
         <GrowthBar part={part} timing={timing(game.dogs, id, part)}/>
@@ -95,7 +92,7 @@ view Candidate(id: DogId) {
         if @dog.is_placed() { "has a home" } else { "in the kennel" }
       </small>
     }
-  </button>
+  </DogTile>
 }
 
 view Match(first: DogId, second: DogId) {

@@ -11,4 +11,3 @@ li { width: var(--house); min-width: min-content; margin: 0 }
 .lot b { font-family: var(--font-heading); font-size: 0.95rem }
 svg { width: var(--house); margin-inline: auto; overflow: visible }
 .unmet svg { opacity: 0.3 }
-.finale { margin-bottom: 0.8rem; border-color: #e8b940; background: #fdeec6; text-align: center }
