@@ -1,7 +1,7 @@
 // What a dog does at each hurdle of a visit, as a series of poses. The hurdle begins at x = 0.
 import ../rules/body { Body, head_lead, head_radius, head_stoop }
 import ../rules/hurdles { Hurdle }
-import ./pose { Pose, Shape, eased, shape_of, stoop_lead }
+import ./pose { Pose, Shape, eased, front_paw, shape_of, stoop_lead }
 
 // The dog takes this long to get from the pose before to this one.
 data Beat { seconds: F64, pose: Pose }
@@ -63,12 +63,13 @@ pub fn attempt(hurdle: Hurdle, body: Body) -> Act {
     :lift => ride_lift(shape, cm, passes)
     :stairs => if passes { climb(shape, cm) } else { scrabble(shape, cm) }
     :gap => bridge(shape, cm, passes)
-    :nettles => wade(passes)
+    :nettles => if passes { cross_patch() } else { back_out_of_patch() }
     :hand => look_up(Pose { x: -F64(head_lead), nod: -15.0 })
     :bell => look_up(nose_at(shape, rope_grip(shape, cm)))
     :jar => rummage(shape, cm, passes)
     :bowl => dine(shape, cm)
-    :dust => wade(true)
+    // Dust stops no dog. One that fails walks through it too, and just leaves it lying.
+    :dust => cross_patch()
   }
 
   act.then(0.3, Pose { ..act.last(), gloom: if passes { 0.0 } else { 1.0 } })
@@ -163,10 +164,17 @@ fn bridge(shape: Shape, width: F64, passes: Bool) -> Act {
   act
 }
 
-fn wade(gets_through: Bool) -> Act {
-  var act = enter(if gets_through { patch_width / 2.0 } else { 10.0 })
+fn cross_patch() -> Act {
+  var act = enter(patch_width / 2.0)
   act.reach_crux()
-  act.walk_to(if gets_through { patch_width + 20.0 } else { -20.0 })
+  act.walk_to(patch_width + 20.0)
+  act
+}
+
+fn back_out_of_patch() -> Act {
+  var act = enter(10.0)
+  act.reach_crux()
+  act.walk_to(-20.0)
   act
 }
 
@@ -193,12 +201,14 @@ fn rummage(shape: Shape, depth: F64, passes: Bool) -> Act {
 // The dog points its nose at this height over the hurdle's edge, and stoops as much as it needs to,
 // or as much as it can.
 fn nose_at(shape: Shape, height: F64) -> Pose {
-  nose = F64(head_radius) + shape.muzzle
-  drop = shape.head_height() - height
-  nod = (drop / nose).clamp(-1.0, 1.0).asin()
-  stoop = ((drop - nose) / F64(head_stoop)).clamp(0.0, 1.0)
-  Pose { x: -F64(head_lead) - stoop * stoop_lead - nose * nod.cos(), nod: nod.to_degrees(), stoop }
+  (snout, drop) = (shape.snout(), shape.head_height() - height)
+  nod = (drop / snout).clamp(-1.0, 1.0).asin()
+  stoop = ((drop - snout) / F64(head_stoop)).clamp(0.0, 1.0)
+  Pose { x: -F64(head_lead) - stoop * stoop_lead - snout * nod.cos(), nod: nod.to_degrees(), stoop }
 }
+
+// The level top of a ramp reaches this far behind a dog that's eating.
+const room_behind = 4.0
 
 // A ramp rises from its foot to its top, and is level from there to the bowl's stand.
 pub data Ramp { foot: F64, top: F64, height: F64 }
@@ -214,7 +224,7 @@ pub fn serving(shape: Shape, food_height: F64) -> Serving {
   if food_height <= shape.head_height() { return :level }
 
   // The ramp brings the dog's chin up to the food, and has room on top for all four paws.
-  (height, top) = (food_height - chin, nose_at(shape, chin).x - shape.back - 4.0)
+  (height, top) = (food_height - chin, nose_at(shape, chin).x - shape.back - room_behind)
   :overhead(Ramp { foot: top - 2.0 * height, top, height })
 }
 
@@ -233,7 +243,7 @@ fn dine(shape: Shape, food_height: F64) -> Act {
 
 // There's a beat wherever the slope changes under a paw, so that none leaves the ramp.
 fn go_up(shape: Shape, ramp: Ramp) -> Act {
-  (front_paw, hind_paw) = (7.5, shape.back - 5.0)
+  hind_paw = shape.hind_paw()
   (hind_on, front_up) = (ramp.foot + hind_paw, ramp.top + front_paw)
   var act = enter(ramp.foot + front_paw)
   for x in [min(hind_on, front_up), max(hind_on, front_up), ramp.top + hind_paw] {
@@ -241,6 +251,6 @@ fn go_up(shape: Shape, ramp: Ramp) -> Act {
     act.then(0.1 + (x - act.last().x) / walking_speed, Pose { x, front, hind, stride: 1.0 })
   }
 
-  act.walk_to(ramp.top + shape.back + 4.0)
+  act.walk_to(ramp.top + shape.back + room_behind)
   act
 }

@@ -2,7 +2,7 @@
 import ../rules/body { Diet }
 import ../rules/dog { Dog }
 import ./figure { Figure }
-import ./pose { Pose, Shape }
+import ./pose { Pose, Shape, idle_pose }
 
 const mattress = 5.0
 const shelf_height = 24.0
@@ -54,13 +54,9 @@ pub view Bedroom(dog: Dog, shape: Shape) {
     <Figure
       shape={shape}
       looks={dog.looks}
-      pose={Pose { ..at_home(dog), front: mattress, hind: mattress }}
+      pose={Pose { ..idle_pose(dog), front: mattress, hind: mattress }}
     />
   </svg>
-}
-
-pub fn at_home(dog: Dog) -> Pose {
-  Pose { gloom: if dog.is_comfortable() { 0.0 } else { 1.0 } }
 }
 
 pub view Bowl(diet: Diet) {

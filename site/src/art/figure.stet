@@ -1,5 +1,5 @@
 // A dog, drawn to scale.
-import ../rules/body { Body, head_radius }
+import ../rules/body { Body }
 import ../rules/looks { Looks, Marking }
 import ./pose { Pose, Shape, shape_of }
 import ./skeleton { Skeleton }
@@ -49,7 +49,7 @@ pub view Figure(shape: Shape, looks: Looks, pose: Pose = Pose {}) {
     }
     <g transform={@bones.torso_place()}><Markings marking={looks.marking} back={shape.back}/></g>
     <g transform="translate({@bones.head().0} {@bones.head().1}) rotate({pose.nod})">
-      <Head muzzle={shape.muzzle} is_glum={pose.gloom > 0.5}/>
+      <Head tip={shape.snout()} is_glum={pose.gloom > 0.5}/>
     </g>
     <path class="ear" d={@bones.ear()}/>
   </g>
@@ -73,22 +73,21 @@ view Markings(marking: Marking, back: F64) {
   }
 }
 
-view Head(muzzle: F64, is_glum: Bool) {
-  live tip = F64(head_radius) + muzzle
-
+// The head's middle is at x = 0, and the end of its nose is at `tip`.
+view Head(tip: F64, is_glum: Bool) {
   <path class="collar" d="M -7.5 4.6 Q -4.5 9.2 1 9"/>
   <circle class="tag" cx="0" cy="11" r="1.4"/>
   <path
     class="skull"
-    d="M 7.2 -3.5 A 8 8 0 1 0 2.5 7.6 L {@tip - 3.5} 5 q 3 -0.4 3 -3.4 q 0 -2.4 -2.5 -2.6 Q 7.8 -1.8 7.2 -3.5 Z"
+    d="M 7.2 -3.5 A 8 8 0 1 0 2.5 7.6 L {tip - 3.5} 5 q 3 -0.4 3 -3.4 q 0 -2.4 -2.5 -2.6 Q 7.8 -1.8 7.2 -3.5 Z"
   />
   if is_glum {
-    <path class="line" d="M 3.4 5 q 1.4 -1.6 3.4 -1.4 L {@tip - 2.5} 3.2 M 0.6 -4.8 l 3.6 -1.4"/>
+    <path class="line" d="M 3.4 5 q 1.4 -1.6 3.4 -1.4 L {tip - 2.5} 3.2 M 0.6 -4.8 l 3.6 -1.4"/>
   } else {
     <path class="tongue" d="M 5.4 4.2 v 3 a 1.6 1.6 0 0 0 3.2 0 v -3.1 Z"/>
-    <path class="line" d="M 2.8 2.4 q 1.2 2 4 1.8 L {@tip - 2.5} 3.2"/>
+    <path class="line" d="M 2.8 2.4 q 1.2 2 4 1.8 L {tip - 2.5} 3.2"/>
   }
-  <ellipse class="nose" cx={@tip - 2.0} cy="0.2" rx="2" ry="1.8"/>
+  <ellipse class="nose" cx={tip - 2.0} cy="0.2" rx="2" ry="1.8"/>
   <g class="eye">
     <circle class="white" cx="3" cy="-2.2" r="2.2"/>
     <circle cx="3.6" cy={if is_glum { -1.6 } else { -2.2 }} r="1.25"/>

@@ -1,5 +1,6 @@
 // Drawings are in centimetres. The ground is at y = 0, so what's above it has a negative y.
 import ../rules/body { Body, head_lead, head_radius, head_rise }
+import ../rules/dog { Dog }
 
 // A body that may be partway between two months' sizes.
 pub data Shape { legs: F64, back: F64, ears: F64, muzzle: F64 }
@@ -19,9 +20,16 @@ pub fn Shape.height(self) -> F64 { @legs + F64(head_rise + head_radius) }
 // How high the head's middle is, and so the nose when it's held level.
 pub fn Shape.head_height(self) -> F64 { @legs + F64(head_rise) }
 
+// How far the tip of the nose is from the head's middle, whichever way it points.
+pub fn Shape.snout(self) -> F64 { F64(head_radius) + @muzzle }
+
 // How far the nose is ahead of the chest.
 pub fn Shape.nose(self) -> F64 { F64(head_lead + head_radius) + @muzzle }
 pub fn Shape.length(self) -> F64 { @back + @nose() }
+
+// How far the nearer front and hind paws are behind the chest, when the dog is standing still.
+pub const front_paw = 7.5
+pub fn Shape.hind_paw(self) -> F64 { @back - 5.0 }
 
 // How a dog is standing. It always faces right.
 pub data Pose {
@@ -40,6 +48,11 @@ pub data Pose {
 }
 
 pub Pose is vector
+
+// How a dog stands about in the kennel. It droops if it's uncomfortable.
+pub fn idle_pose(dog: Dog) -> Pose {
+  Pose { gloom: if dog.is_comfortable() { 0.0 } else { 1.0 } }
+}
 
 // A stooping dog holds its head this far forward, to keep its nose clear of its legs.
 pub const stoop_lead = 9.0

@@ -1,7 +1,7 @@
 // Works out the outlines of a dog from its shape and pose. The front of its chest is at x = 0.
 import math { pi }
 import ../rules/body { ear_rise, head_lead, head_rise, head_stoop }
-import ./pose { Pose, Shape, stoop_lead }
+import ./pose { Pose, Shape, front_paw, stoop_lead }
 
 pub data Skeleton { shape: Shape, pose: Pose }
 pub data Leg { whole: Text, sock: Text }
@@ -41,8 +41,8 @@ fn Skeleton.phase(self) -> F64 { @pose.x / @swing() * 1.2 }
 pub fn Skeleton.legs(self, is_near: Bool) -> List<Leg> {
   (shift, beat) = if is_near { (0.0, 0.0) } else { (3.5, pi) }
   [
-    @leg(5.0 - @shape.back + shift, @pose.hind, -1.0, beat),
-    @leg(-7.5 + shift, @pose.front, 1.0, beat + pi),
+    @leg(shift - @shape.hind_paw(), @pose.hind, -1.0, beat),
+    @leg(shift - front_paw, @pose.front, 1.0, beat + pi),
   ]
 }
 

@@ -1,6 +1,6 @@
 // The dogs that have no home yet, lined up at one scale.
-import ../art/bedroom { at_home }
 import ../art/figure { Figure }
+import ../art/pose { idle_pose }
 import ../art/seasons { Backdrop }
 import ../game
 import ../rules/dog { DogId }
@@ -32,7 +32,7 @@ pub view Yard(selected: DogId?, on.select: DogId) {
         >
           <svg viewBox="{left} {-height} {room} {height + 3.0}" aria-hidden="true">
             <ellipse class="shadow" cx={-shape.back / 2.0} rx={shape.back / 2.0 + 8.0} ry="2.6"/>
-            <Figure shape={shape} looks={dog.looks} pose={at_home(dog)}/>
+            <Figure shape={shape} looks={dog.looks} pose={idle_pose(dog)}/>
           </svg>
           <span class="name">{dog.name}</span>
           <small class.unhappy={not dog.is_comfortable()}>{condition(id)}</small>
