@@ -8,27 +8,7 @@ import ./kennel { Kennel }
 import ./notebook { Notes, notes_on }
 import ./odds { Plan, percent_of }
 import ./pairing { Picks }
-
-// Both ends are in centimetres, or in months for a wait, and both could really happen.
-pub data Span { least: Int, most: Int }
-
-pub fn Span.words(self) -> Text {
-  if @least == @most { "{@least}" } else { "{@least}–{@most}" }
-}
-
-pub fn Span.in_months(self) -> Text {
-  if @most == 1 { "1 month" } else { "{@words()} months" }
-}
-
-spec fn Span.has(self, cm: Int) -> Bool { @least <= cm <= @most }
-
-fn Span.plus(self, other: Span) -> Span {
-  Span { least: @least + other.least, most: @most + other.most }
-}
-
-fn Span.or_else(self, other: Span) -> Span {
-  Span { least: min(@least, other.least), most: max(@most, other.most) }
-}
+import ./span { Span }
 
 // Every figure adds some bones and takes away others. It's forecast whole, and not from the bones'
 // own spans, since parts that grow in the same month share a meal.
@@ -140,11 +120,18 @@ pub fn verdict(notes: Notes, hurdle: Hurdle, diet: Diet) -> Verdict {
 // Each open gene is a fair toss. Past meals have no odds, so this needs this month's measurement.
 pub fn chance_of_suiting(notes: Notes, household: Household, diet: Diet) -> Int? {
   if notes.taped_at != notes.age { return none }
-  outcomes = Plan { first: notes.shortest, second: notes.longest, picks: Picks() }.outcomes()
+  outcomes = genes_allowed_by(notes)
   percent_of(
     outcomes.count(genes => household.accepts(grown_from(notes, genes, diet))),
     outcomes.size,
   )
+}
+
+// These are all equally likely. A known gene is the same in `shortest` and `longest`, and an open
+// one has one of its two ages in each. So the genes that the puppy could have are just those that
+// two imaginary parents with those schedules could pass on, with nothing picked.
+fn genes_allowed_by(notes: Notes) -> List<Genes> {
+  Plan { first: notes.shortest, second: notes.longest, picks: Picks() }.outcomes()
 }
 
 fn grown_from(notes: Notes, genes: Genes, diet: Diet) -> Body {

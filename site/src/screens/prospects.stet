@@ -3,9 +3,11 @@ import ../art/figure { Figure }
 import ../art/pose { Pose, shape_of }
 import ../game
 import ../navigation
+import ../rules/body { Body }
 import ../rules/genes { Part }
 import ../rules/looks { Looks }
 import ../rules/odds { Odds, Plan, extremes, odds }
+import ../rules/span { Span }
 import ./breed_for { WishList }
 
 pub view Prospects(plan: Plan, looks: (Looks, Looks)) {
@@ -27,9 +29,7 @@ pub view Prospects(plan: Plan, looks: (Looks, Looks)) {
       <Figure shape={least} looks={looks.0} pose={Pose { x: -least.nose() - 6.0 }}/>
       <Figure shape={most} looks={looks.1} pose={Pose { x: most.back + 16.0 }}/>
     </svg>
-    <p class="ranges">
-      "On regular meals: {Part.all.map(part => span(part, @range.0.bone(part), @range.1.bone(part))).join(", ")} cm."
-    </p>
+    <p class="ranges">"On regular meals: {bones_between(@range.0, @range.1)} cm."</p>
     if not @residents.is_empty() { <h3>"Each puppy’s chances, on one diet"</h3> }
     <ul class="odds">
       for household in @residents key household.who.title() {
@@ -44,8 +44,13 @@ pub view Prospects(plan: Plan, looks: (Looks, Looks)) {
   </section>
 }
 
-fn span(part: Part, least: Int, most: Int) -> Text {
-  if least == most { "{part.name} {least}" } else { "{part.name} {least}–{most}" }
+fn bones_between(least: Body, most: Body) -> Text {
+  ranges = Part.all.map(part => {
+    span = Span { least: least.bone(part), most: most.bone(part) }
+    "{part.name} {span.words()}"
+  })
+
+  ranges.join(", ")
 }
 
 fn words(chance: Odds) -> Text {

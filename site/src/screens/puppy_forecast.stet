@@ -4,10 +4,11 @@ import ../game
 import ../rules/body { Diet }
 import ../rules/calendar { date_of }
 import ../rules/dog { DogId }
-import ../rules/forecast { Span, bone_forecast, chance_of_suiting, months_to_go }
+import ../rules/forecast { bone_forecast, chance_of_suiting, months_to_go }
 import ../rules/genes { Part }
 import ../rules/households { Household }
 import ../rules/notebook { notes_on }
+import ../rules/span { Span }
 
 pub view PuppyForecast(id: DogId) {
   live notes = notes_on(game.dogs, id)
