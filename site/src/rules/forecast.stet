@@ -1,6 +1,7 @@
 // When a growing puppy will be grown, and how it could end up if it's kept comfortable on one diet.
 import ./body { Body, Diet, Measure, is_one_month, monthly_gain }
 import ./dog { Dog, DogId }
+import ./formula { Formula, Sign, bone_formula, measure_formula }
 import ./genes { Genes, Part, last_stop }
 import ./households { Household }
 import ./hurdles { Hurdle }
@@ -9,33 +10,6 @@ import ./notebook { Notes, notes_on }
 import ./odds { Plan, percent_of }
 import ./pairing { Picks }
 import ./span { Span }
-
-// Every figure adds some bones and takes away others. It's forecast whole, and not from the bones'
-// own spans, since parts that grow in the same month share a meal.
-type Sign = Int where -1 <= it <= 1
-data Formula { legs: Sign = 0, back: Sign = 0, ears: Sign = 0, muzzle: Sign = 0, extra: Int = 0 }
-
-table bone_formula(part: Part) -> Formula {
-  :legs   => Formula { legs: 1 }
-  :back   => Formula { back: 1 }
-  :ears   => Formula { ears: 1 }
-  :muzzle => Formula { muzzle: 1 }
-}
-
-table measure_formula(measure: Measure) -> Formula {
-  :height    => Formula { legs: 1, extra: 26 }
-  :length    => Formula { back: 1, muzzle: 1, extra: 10 }
-  :legs      => Formula { legs: 1 }
-  :back      => Formula { back: 1 }
-  :muzzle    => Formula { muzzle: 1 }
-  :ear_tips  => Formula { legs: 1, ears: -1, extra: 22 }
-  :nose_up   => Formula { legs: 1, muzzle: 1, extra: 26 }
-  :nose_down => Formula { legs: 1, muzzle: -1, extra: -12 }
-}
-
-fn Formula.of(self, body: Body) -> Int {
-  @legs * body.legs + @back * body.back + @ears * body.ears + @muzzle * body.muzzle + @extra
-}
 
 fn part_change(notes: Notes, part: Part, sign: Sign, age: Size, meal: Diet) -> Span {
   change = sign * monthly_gain(part, meal)
@@ -71,6 +45,8 @@ fn month_change(notes: Notes, formula: Formula, age: Size, diet: Diet) -> Span {
     .or_else(meal_change(notes, formula, age, :hearty))
 }
 
+// A figure is forecast whole, and not from its bones' own spans, since parts that grow in the same
+// month share a meal.
 fn forecast(notes: Notes, formula: Formula, diet: Diet) -> Span {
   claim every dog: Dog {
     if could_become(notes, dog, diet) { result.has(formula.of(dog.body())) }

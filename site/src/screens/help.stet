@@ -3,6 +3,7 @@ import widgets/dialog
 import ../art/figure { Figure }
 import ../art/pose { Pose, shape_of }
 import ../rules/body { Body, Measure }
+import ../rules/formula { measure_formula }
 import ../rules/looks { Looks }
 
 const model = Body { legs: 46, back: 44, ears: 25, muzzle: 15 }
@@ -43,20 +44,16 @@ pub view Help(on.close) {
       "A household takes a grown dog only if it passes every doorway, step and reach. If nobody suits a dog, wait, and a newcomer will."
     </p>
     <div class="diagrams">
-      <Diagram measure={:height} formula="legs + 26" pose={Pose {}}/>
-      <Diagram measure={:length} formula="back + muzzle + 10" pose={Pose {}}/>
-      <Diagram measure={:ear_tips} formula="legs − ears + 22" pose={Pose {}}/>
-      <Diagram measure={:nose_up} formula="legs + muzzle + 26" pose={Pose { nod: -90.0 }}/>
-      <Diagram
-        measure={:nose_down}
-        formula="legs − muzzle − 12"
-        pose={Pose { nod: 90.0, stoop: 1.0 }}
-      />
+      <Diagram measure={:height} pose={Pose {}}/>
+      <Diagram measure={:length} pose={Pose {}}/>
+      <Diagram measure={:ear_tips} pose={Pose {}}/>
+      <Diagram measure={:nose_up} pose={Pose { nod: -90.0 }}/>
+      <Diagram measure={:nose_down} pose={Pose { nod: 90.0, stoop: 1.0 }}/>
     </div>
   </dialog.Dialog>
 }
 
-view Diagram(measure: Measure, formula: Str, pose: Pose) {
+view Diagram(measure: Measure, pose: Pose) {
   live cm = model.measure(measure)
 
   <figure>
@@ -68,6 +65,6 @@ view Diagram(measure: Measure, formula: Str, pose: Pose) {
         <path d="M 0 {-@cm} H 34 V 0 H 6"/>
       }
     </svg>
-    <figcaption><b>{measure.label}</b> <br/> {formula}</figcaption>
+    <figcaption><b>{measure.label}</b> <br/> {measure_formula(measure).words()}</figcaption>
   </figure>
 }
